@@ -1,0 +1,25 @@
+# Notes
+
+## Open questions about the spec
+- **What is a basket?** Taken to be a row of whole numbers, one for each product category, such as
+  items or cents. The number of columns is fixed when the store is made.
+- **What is a cluster's width?** Taken to be the root mean square distance between two of its
+  baskets. So the limit bounds the typical distance, and not the largest: a big, tight cluster can
+  take in an outlier.
+- **Which clusters are a basket's candidates?** Those in the leaf that it reaches by following the
+  nearest center at each level. A nearer cluster may be in another leaf.
+- **When has the page allowance run out?** When the tree has filled its share of the file. The rest
+  is kept spare, because a save that survives a kill can't overwrite the pages of the last one.
+- **Is a last line with no newline a basket?** Taken to be no. A writer that was killed in the
+  middle of `12,345` leaves `12,3`, and a basket can't be taken out again.
+
+## Rules that must always hold
+1. The clusters' counts, sums and sums of squares add up to exactly those of the baskets accepted.
+   A split or a rebuild loses nothing and doubles nothing.
+2. After a kill, a power cut or a failed write, running the same command again counts each basket
+   of the input once.
+3. A basket joins its nearest candidate cluster, and only if the width limit still holds. No
+   cluster is ever wider than the limit.
+4. The file is never larger than its allowance, even during an interrupted rebuild.
+5. A full store never turns a basket away. It widens its clusters and goes on.
+6. A damaged file is reported, and never shown as clusters.
