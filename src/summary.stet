@@ -1,0 +1,105 @@
+// What is kept of a group of baskets: their count, and each column's sum and sum of squares. That
+// is enough to work out the group's center and width, and to join it with another.
+import big { Integer }
+
+// These two limits set the size of a summary on disk.
+pub type Amount = i32
+pub const max_count = 1 << 48
+
+pub type Count = Int where 1 <= it <= max_count
+
+// The root mean square distance between two of a group's baskets, in the units of the amounts. No
+// group of baskets is as wide as the largest Width.
+pub type Width = Decimal(3) where 0 <= it <= 2_000_000_000_000
+
+pub data Column { sum: i128, squares: i128 }
+
+pub type Summary {
+  pub readonly count: Count,
+  pub readonly columns: List<Column>,
+  center: List<F64>,  // Kept because each basket is compared with many summaries.
+}
+
+pub fn Summary.new(count: Count, take columns: List<Column>) -> Summary {
+  center = columns.map(column => mean(column, count))
+  Summary { count, columns, center }
+}
+
+pub fn Summary.of_basket(amounts: [Amount]) -> Summary {
+  Summary(1, amounts.map(amount => Column { sum: amount, squares: i128(amount) * amount }))
+}
+
+fn mean(column: Column, count: Count) -> F64 { F64(column.sum) / F64(count) }
+
+pub fn Summary.add(edit self, other: Summary) {
+  require other.columns.size == @columns.size
+
+  @count += other.count
+  for at, column in other.columns {
+    @columns[at].sum += column.sum
+    @columns[at].squares += column.squares
+    @center[at] = mean(@columns[at], @count)
+  }
+}
+
+// The square of the distance between the two centers.
+pub fn Summary.distance(self, other: Summary) -> F64 {
+  require other.center.size == @center.size
+
+  var total = 0.0
+  for at, value in @center {
+    gap = value - other.center[at]
+    total += gap * gap
+  }
+
+  total
+}
+
+// Whether the two groups together would be no wider than the limit. The answer is exact.
+pub fn Summary.can_join(self, other: Summary, limit: Width) -> Bool {
+  require other.columns.size == @columns.size
+
+  if @can_join_quickly(other, limit) is some(answer) { return answer }
+
+  count = @count + other.count
+  var spread = Integer.from_int(0)
+  for at, column in @columns {
+    sum = Integer.from_i128(column.sum + other.columns[at].sum)
+    squares = Integer.from_i128(column.squares + other.columns[at].squares)
+    spread = spread.add(squares.mul_int(count).sub(sum.mul(sum)))
+  }
+
+  allowed = Integer.from_int(limit.units).mul_int(limit.units).mul_int(count).mul_int(count - 1)
+  spread.mul_int(2_000_000).compare(allowed) <= 0
+}
+
+// The same test in 128 bits. Returns none if the numbers are too large for that.
+fn Summary.can_join_quickly(self, other: Summary, limit: Width) -> Bool? {
+  require other.columns.size == @columns.size
+
+  count = i128(@count) + other.count
+  var spread: i128 = 0
+  for at, column in @columns {
+    sum = column.sum + other.columns[at].sum
+    squares = column.squares + other.columns[at].squares
+    term = try (try squares.checked_mul(count)).checked_sub(try sum.checked_mul(sum))
+    spread = try spread.checked_add(term)
+  }
+
+  allowed = try (i128(limit.units) * limit.units).checked_mul(count * (count - 1))
+  (try spread.checked_mul(2_000_000)) <= allowed
+}
+
+// Roughly how wide the two groups would be together. It only guides the choice of a new limit.
+pub fn Summary.joined_width(self, other: Summary) -> F64 {
+  count = F64(@count + other.count)
+  between = @distance(other) * F64(@count) * F64(other.count) / count
+  (2.0 * (@scatter() + other.scatter() + between) / (count - 1.0)).sqrt()
+}
+
+// The sum of the baskets' squared distances from the center. Rounding could take it below zero.
+fn Summary.scatter(self) -> F64 {
+  var total = 0.0
+  for at, column in @columns { total += F64(column.squares) - F64(column.sum) * @center[at] }
+  max(total, 0.0)
+}

@@ -1,0 +1,62 @@
+type Pair = [i8; 2]
+
+fn summarize(first: [Amount], rest: [List<Amount>]) -> Summary {
+  var total = Summary.of_basket(first)
+  for basket in rest { total.add(Summary.of_basket(basket)) }
+  total
+}
+
+fn amounts(pair: Pair) -> List<Amount> { [pair[0], pair[1]] }
+
+// `count` copies of a basket with one column.
+fn copies(count: Count, amount: Amount) -> Summary {
+  Summary(count, [Column { sum: i128(amount) * count, squares: i128(amount) * amount * count }])
+}
+
+test "a summary has the count, sums and squares of its baskets" {
+  total = summarize([1, -2], [[3, 4], [5, 1]])
+  expect total.count == 3
+  expect total.columns == [Column { sum: 9, squares: 35 }, Column { sum: 3, squares: 21 }]
+  expect total.distance(Summary.of_basket([0, 5])) == 25.0
+}
+
+test "two baskets are as wide as the distance between them" {
+  (a, b) = (Summary.of_basket([0, 0]), Summary.of_basket([3, 4]))
+  expect a.can_join(b, 5) and not a.can_join(b, 4.999)
+  expect a.can_join(a, 0)
+  expect a.joined_width(b) == 5.0
+}
+
+test "the width is the root mean square distance over all pairs of baskets" (
+  first: Pair,
+  rest: List<Pair>,
+  added: Pair,
+) {
+  all = [first] + rest + [added]
+  var total = 0
+  for a in all {
+    for b in all {
+      total += (Int(a[0]) - b[0]).pow(2) + (Int(a[1]) - b[1]).pow(2)
+    }
+  }
+
+  // The least limit that holds, in thousandths.
+  pairs = all.size * (all.size - 1)
+  var least = (total * 1_000_000 / pairs).isqrt()
+  if least * least * pairs < total * 1_000_000 { least += 1 }
+
+  cluster = summarize(amounts(first), rest.map(pair => amounts(pair)))
+  basket = Summary.of_basket(amounts(added))
+  expect cluster.can_join(basket, Width.units(least))
+  expect least == 0 or not cluster.can_join(basket, Width.units(least - 1))
+  expect (cluster.joined_width(basket) * 1000.0 - F64(least)).abs() <= 1.001
+}
+
+test "the test is exact for numbers that overflow 128 bits" {
+  (low, high) = (copies(1 << 47, -2147483648), copies(1 << 47, 2147483647))
+  expect low.can_join_quickly(high, 1) is none
+
+  // Half of the pairs are 2^32 - 1 apart, so the width is about that over the root of two.
+  expect low.can_join(high, 3_037_000_499.269) and not low.can_join(high, 3_037_000_499.268)
+  expect high.can_join(high, 0)
+}
