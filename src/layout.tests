@@ -1,0 +1,25 @@
+test "a megabyte of eight columns" {
+  some(layout) = plan(1 << 20, 8, 25) else panic("a megabyte is enough")
+  expect (layout.page_bytes, layout.page_count(), layout.capacity()) == (4096, 254, 19)
+  expect (layout.max_leaves, layout.leaves_for_baskets()) == (153, 143)
+  expect (layout.max_tree_pages(), layout.max_step_pages()) == (180, 13)
+}
+
+test "the worst tree and one more step fit in the allowance" (
+  allowance: Allowance,
+  columns: Columns,
+  spare: SparePercent,
+) {
+  layout = plan(allowance, columns, spare)
+  expect (layout is not none) == (allowance >= least_allowance(columns, spare))
+  if layout is some(planned) {
+    expect planned.offset(planned.max_tree_pages() + planned.max_step_pages()) <= allowance
+    expect planned.capacity() >= 16
+    expect 2 <= planned.leaves_for_baskets() < planned.max_leaves
+  }
+}
+
+test "the limits can be planned" {
+  expect plan(1 << 44, each(1, 65_535), each(0, 90)) is not none
+  expect plan(0, 1, 0) is none
+}
