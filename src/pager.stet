@@ -1,0 +1,113 @@
+// Reads and writes the pages of a store's file, and keeps track of which are free.
+//
+// No page that the last save used is overwritten. A node that changes gives up its page, which
+// becomes free once the next save is safely on the disk.
+import crc
+import io
+import ./layout { Layout }
+import ./node { Link, Node }
+import ./page
+
+pub type Damage = bad_page(u32) | bad_header | bad_tree(LogLine)
+
+pub Damage is Shown {
+  fn text(self) -> LogLine {
+    match self {
+      :bad_page(number) => "the store is damaged, at page {number}"
+      :bad_header => "it isn't a store, or its header is damaged"
+      :bad_tree(reason) => "the store is damaged: {reason}"
+    }
+  }
+}
+
+pub type Pager {
+  pub readonly file: io.File,
+  pub readonly layout: Layout,
+  pub readonly leaves: Size = 0,  // in both trees
+  pub readonly cached: Size = 0,  // the nodes that were read or made since the cache was emptied
+  changed: Size = 0,              // at least the number of pages that the next save will write
+  end: Size = 0,                  // the pages from here on are free
+  free: List<u32> = [],           // the other free pages
+  released: List<u32> = [],       // free after the next save
+}
+
+pub fn Pager.new(take file: io.File, layout: Layout) -> Pager { Pager { file, layout } }
+
+// Says what the saved trees use. This has to come before any write.
+pub fn Pager.set_used(edit self, pages: [u32], leaves: Size) {
+  used = Set.of(pages)
+  if used.size < pages.size { fail Damage.bad_tree("a page is used twice") }
+
+  end = if pages.max() is some(last) { Int(last) + 1 } else { 0 }
+  if end > @layout.page_count() or leaves > @layout.max_leaves {
+    fail Damage.bad_tree("it's over its allowance")
+  }
+
+  @end = end
+  @leaves = leaves
+  @free = []
+  for number in 0..end {
+    if not used.has(u32(number)) { @free.push(u32(number)) }
+  }
+}
+
+// Cuts off what an interrupted save added to the file.
+pub fn Pager.trim(self) {
+  if @file.size() > @layout.offset(@end) { @file.resize(@layout.offset(@end)) }
+}
+
+pub fn Pager.read(self, link: Link) -> Node {
+  damage = Damage.bad_page(link.page)
+  bytes = @file.read_exact(@layout.offset(link.page), @layout.page_bytes) else fail damage
+  if crc.crc32c(0, bytes) != link.checksum { fail damage }
+  page.decode(bytes, @layout, link) else fail damage
+}
+
+// Writes a changed node to a free page.
+pub fn Pager.write(edit self, node: Node) -> Link {
+  number = @allocate()
+  bytes = page.encode(node, @layout)
+  @file.write_at(@layout.offset(number), bytes)
+  Link { page: number, checksum: crc.crc32c(0, bytes) }
+}
+
+fn Pager.allocate(edit self) -> u32 {
+  if @free.pop() is some(number) { return number }
+  if @end >= @layout.page_count() { panic("a step is only taken if there's room to save it") }
+  @end += 1
+  u32(@end - 1)
+}
+
+// Whether the changes so far, and those of one more step, would fit in the free pages.
+pub fn Pager.has_room_for_step(self) -> Bool {
+  @changed + @layout.max_step_pages() <= @free.size + @layout.page_count() - @end
+}
+
+pub fn Pager.note_new(edit self, level: Size) {
+  @changed += 1
+  @cached += 1
+  if level == 0 { @leaves += 1 }
+}
+
+// Takes a node's `saved` field, and clears it.
+pub fn Pager.note_changed(edit self, edit saved: Link?) {
+  link = saved.take() else return
+  @released.push(link.page)
+  @changed += 1
+}
+
+// The node was emptied, so it has changed and given up its page already.
+pub fn Pager.note_emptied(edit self, level: Size) {
+  if level == 0 { @leaves -= 1 }
+}
+
+pub fn Pager.note_cached(edit self) { @cached += 1 }
+
+pub fn Pager.note_cache_emptied(edit self) { @cached = 0 }
+
+// The new header is on the disk, so nothing needs the old pages any more.
+pub fn Pager.note_saved(edit self) {
+  @free.extend(@released)
+  @released.clear()
+  @changed = 0
+}
