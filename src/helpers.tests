@@ -1,6 +1,8 @@
 import io
+import random
 import ./layout { Columns, Layout }
 import ./pager { Pager }
+import ./summary { Amount, Summary }
 
 // Four entries fill a page and none is spare, so a few baskets make a deep tree or a full one.
 pub fn tiny_layout(pages: Size, columns: Columns = 2) -> Layout {
@@ -10,3 +12,38 @@ pub fn tiny_layout(pages: Size, columns: Columns = 2) -> Layout {
 }
 
 pub fn tiny_pager(pages: Size) -> Pager { Pager(io.open_to_write("store"), tiny_layout(pages)) }
+
+// A count and two columns' sums and squares, added up without any of the program's code.
+pub type Totals = [i128; 5]
+
+pub fn totals_of_baskets(baskets: [[Amount; 2]]) -> Totals {
+  var totals: Totals = [0; 5]
+  for basket in baskets {
+    (x, y) = (i128(basket[0]), i128(basket[1]))
+    for at, value in [i128(1), x, y, x * x, y * y] { totals[at] += value }
+  }
+
+  totals
+}
+
+pub fn totals_of_clusters(clusters: [Summary]) -> Totals {
+  var totals: Totals = [0; 5]
+  for cluster in clusters {
+    (x, y) = (cluster.columns[0], cluster.columns[1])
+    for at, value in [i128(cluster.count), x.sum, y.sum, x.squares, y.squares] {
+      totals[at] += value
+    }
+  }
+
+  totals
+}
+
+// Baskets that are spread evenly over a square, from `-reach` to `reach`.
+pub fn scattered(count: Size, reach: Int, seed: u8 = 1) -> List<[Amount; 2]> {
+  var rng = random.new(seed), baskets = List<[Amount; 2]>()
+  for _ in 0..count {
+    baskets.push([i32(rng.below(2 * reach + 1) - reach), i32(rng.below(2 * reach + 1) - reach)])
+  }
+
+  baskets
+}

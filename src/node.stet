@@ -1,6 +1,8 @@
-// A node of the tree, as it's held in memory.
+// A node of the tree, as it's held in memory. Its children are read from their pages when they're
+// first needed.
 import bytes { Bytes }
-import ./summary { Summary }
+import ./pager { Damage, Pager }
+import ./summary { Summary, Width }
 
 // Where a node is saved. The checksum is kept here and not in the page, so that a page that's stale
 // or in the wrong place fails it too.
@@ -15,3 +17,152 @@ pub data Entry { summary: Summary, below: Below = :nothing }
 
 // A leaf is at level 0. `saved` is none if the node has changed since the last save.
 pub data Node { level: Size, entries: List<Entry>, saved: Link? = none }
+
+// What a cluster may do as it's added: grow to this width, and split a leaf if there are fewer
+// than this many.
+pub data Limits { width: Width, leaves: Int }
+
+pub fn Entry.of_node(take node: Node) -> Entry {
+  Entry { summary: total(node.entries), below: :loaded(node) }
+}
+
+fn total(entries: [Entry]) -> Summary {
+  require entries.size > 0
+
+  var sum = entries[0].summary
+  for entry in entries[1..] { sum.add(entry.summary) }
+  sum
+}
+
+// The position of the entry whose center is nearest. The first wins a tie.
+fn nearest(entries: [Entry], to: Summary) -> Size {
+  entries.find_min_by(entry => entry.summary.distance(to)) else panic("no node is empty")
+}
+
+// Joins the cluster to the nearest of a leaf's, if the width limit allows. Otherwise it becomes one
+// more, if there's room. Returns false if it did neither.
+fn place(edit clusters: List<Entry>, cluster: Summary, width: Width, has_room: Bool) -> Bool {
+  at = nearest(clusters, cluster)
+  if clusters[at].summary.can_join(cluster, width) {
+    clusters[at].summary.add(cluster)
+  } else if has_room {
+    clusters.push(Entry { summary: cluster })
+  } else {
+    return false
+  }
+
+  true
+}
+
+// Sends a cluster down to the nearest leaf. Returns false, with nothing added, if it would need a
+// leaf that the limits don't allow. The node may be left with one entry too many, for its parent to
+// split.
+pub fn Node.insert(edit self, cluster: Summary, limits: Limits, edit pager: Pager) -> Bool {
+  if @level == 0 {
+    has_room = @entries.size < pager.layout.capacity() or pager.leaves < limits.leaves
+    if not place(edit @entries, cluster, limits.width, has_room) { return false }
+  } else {
+    at = nearest(@entries, cluster)
+    if not @entries[at].insert(cluster, @level - 1, limits, edit pager) { return false }
+    split_if_overfull(edit @entries, at, edit pager)
+  }
+
+  pager.note_changed(edit @saved)
+  true
+}
+
+fn Entry.insert(
+  edit self,
+  cluster: Summary,
+  level: Size,
+  limits: Limits,
+  edit pager: Pager,
+) -> Bool {
+  @load(level, edit pager)
+  :loaded(child) = edit @below else panic("it was just loaded")
+  if not child.insert(cluster, limits, edit pager) { return false }
+  @summary.add(cluster)
+  true
+}
+
+// Replaces an entry by two, if its child has outgrown a page.
+pub fn split_if_overfull(edit entries: List<Entry>, at: Size, edit pager: Pager) {
+  :loaded(seen) = entries[at].below else return
+  if seen.entries.size <= pager.layout.capacity() { return }
+
+  removed = entries.remove(at)
+  :loaded(child) = take removed.below else panic("it was just seen")
+  level = child.level
+  (first, second) = divide(take child.entries, pager.layout.min_fill())
+  entries.insert(at, Entry.of_node(Node { level, entries: first }))
+  entries.push(Entry.of_node(Node { level, entries: second }))
+  pager.note_new(level)
+}
+
+// Picks two entries that are far apart, and gives each the entries that are nearer to it, as far as
+// `min_fill` allows.
+fn divide(take entries: List<Entry>, min_fill: Int) -> (List<Entry>, List<Entry>) {
+  one = farthest(entries, entries[0].summary)
+  other = farthest(entries, one)
+  var first = entries
+  first.sort_by(entry => entry.summary.distance(one) - entry.summary.distance(other))
+
+  nearer = first.count(entry => entry.summary.distance(one) < entry.summary.distance(other))
+  second = first.split_off(nearer.clamp(min_fill, first.size - min_fill))
+  (first, second)
+}
+
+fn farthest(entries: [Entry], from: Summary) -> Summary {
+  entry = entries.max_by(each => each.summary.distance(from)) else panic("no node is empty")
+  entry.summary
+}
+
+// Brings the child, which is at this level, into memory.
+fn Entry.load(edit self, level: Size, edit pager: Pager) {
+  :stored(link) = @below else return
+  @below = :loaded(read_child(@summary, link, level, pager))
+  pager.note_cached()
+}
+
+fn read_child(summary: Summary, link: Link, level: Size, pager: Pager) -> Node {
+  child = pager.read(link)
+  if child.level != level or not total(child.entries).has_same_totals(summary) {
+    fail Damage.bad_page(link.page)
+  }
+
+  child
+}
+
+// Calls `visit` on this node and on each below it, down to the level `lowest`. It adds nothing to
+// the cache.
+pub fn Node.walk(self, lowest: Size, pager: Pager, visit: fn(Node)) {
+  visit(self)
+  if @level <= lowest { return }
+
+  for entry in @entries {
+    match entry.below {
+      :nothing => panic("a branch's entries have children")
+      :stored(link) => read_child(entry.summary, link, @level - 1, pager).walk(lowest, pager, visit)
+      :loaded(child) => child.walk(lowest, pager, visit)
+    }
+  }
+}
+
+// Writes the nodes that have changed, children first.
+pub fn Node.save(edit self, edit pager: Pager) -> Link {
+  if @saved is some(link) { return link }
+
+  for edit entry in @entries { entry.save(edit pager) }
+  link = pager.write(self)
+  @saved = link
+  link
+}
+
+fn Entry.save(edit self, edit pager: Pager) {
+  if edit @below is :loaded(child) { _ = child.save(edit pager) }
+}
+
+// Drops the child from memory, if it's saved.
+pub fn Entry.unload(edit self) {
+  if @below is :loaded(child) and child.saved is some(link) { @below = :stored(link) }
+}

@@ -42,6 +42,10 @@ pub fn Summary.add(edit self, other: Summary) {
   }
 }
 
+pub fn Summary.has_same_totals(self, other: Summary) -> Bool {
+  @count == other.count and @columns == other.columns
+}
+
 // The square of the distance between the two centers.
 pub fn Summary.distance(self, other: Summary) -> F64 {
   require other.center.size == @center.size

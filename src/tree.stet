@@ -1,0 +1,65 @@
+// A whole tree of clusters. Its root is always in memory, and is never a leaf.
+import ./node { Entry, Limits, Link, Node, split_if_overfull }
+import ./pager { Damage, Pager }
+import ./summary { Summary }
+
+// An empty tree's root has no entries, and takes no page.
+pub type Tree { pub readonly root: Node }
+
+pub fn Tree.empty() -> Tree { Tree { root: Node { level: 1, entries: [] } } }
+
+pub fn Tree.open(root: Link?, pager: Pager) -> Tree {
+  link = root else return Tree.empty()
+  node = pager.read(link)
+  if node.level == 0 { fail Damage.bad_page(link.page) }
+  Tree { root: node }
+}
+
+pub fn Tree.is_empty(self) -> Bool { @root.entries.is_empty() }
+
+// Adds a basket, or a cluster from another tree. Returns false, with nothing added, if it would
+// need a leaf that the limits don't allow.
+pub fn Tree.insert(edit self, cluster: Summary, limits: Limits, edit pager: Pager) -> Bool {
+  if @is_empty() {
+    if pager.leaves >= limits.leaves { return false }
+    leaf = Entry.of_node(Node { level: 0, entries: [Entry { summary: cluster }] })
+    pager.note_new(0)
+    @plant(leaf, edit pager)
+    return true
+  }
+
+  if not @root.insert(cluster, limits, edit pager) { return false }
+  @grow_if_overfull(edit pager)
+  true
+}
+
+// Gives an empty tree its first leaf.
+fn Tree.plant(edit self, take leaf: Entry, edit pager: Pager) {
+  @root = Node { level: 1, entries: [leaf] }
+  pager.note_new(1)
+}
+
+fn Tree.grow_if_overfull(edit self, edit pager: Pager) {
+  if @root.entries.size <= pager.layout.capacity() { return }
+
+  level = @root.level + 1
+  var entries: List<Entry> = [Entry.of_node(@root)]
+  split_if_overfull(edit entries, 0, edit pager)
+  @root = Node { level, entries }
+  pager.note_new(level)
+}
+
+// Calls `visit` with the clusters of each leaf.
+pub fn Tree.each_leaf(self, pager: Pager, visit: fn([Entry])) {
+  @root.walk(0, pager, node => if node.level == 0 { visit(node.entries) })
+}
+
+// Writes what has changed, and returns the root's link.
+pub fn Tree.save(edit self, edit pager: Pager) -> Link? {
+  if @is_empty() { none } else { @root.save(edit pager) }
+}
+
+// Drops all that's saved from memory, apart from the root.
+pub fn Tree.unload(edit self) {
+  for edit entry in @root.entries { entry.unload() }
+}

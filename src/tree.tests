@@ -1,0 +1,113 @@
+import system { FakeDisk }
+import ./helpers { scattered, tiny_pager, totals_of_baskets, totals_of_clusters }
+import ./summary { Amount, Width }
+
+with Fs, Disk, FileInfo, FileControl = FakeDisk.new()
+
+fn Tree.add(edit self, basket: [Amount; 2], width: Width, edit pager: Pager) -> Bool {
+  @insert(Summary.of_basket(basket), Limits { width, leaves: pager.layout.max_leaves }, edit pager)
+}
+
+fn Tree.clusters(self, pager: Pager) -> List<Summary> {
+  var clusters = List<Summary>()
+  @each_leaf(pager, leaf => clusters.append(leaf.map(entry => entry.summary)))
+  clusters
+}
+
+// The count and the first column's sum of each cluster, after adding baskets along a line.
+fn clusters_of(amounts: [Amount], width: Width) -> List<(Int, i128)> {
+  var pager = tiny_pager(100), tree = Tree.empty()
+  for amount in amounts { expect tree.add([amount, 0], width, edit pager) }
+  tree.clusters(pager).map(cluster => (Int(cluster.count), cluster.columns[0].sum)).sorted()
+}
+
+test "a basket joins the nearest cluster, if the width still holds" {
+  expect clusters_of([0, 10, 6], 6) == [(1, 0), (2, 16)]
+  expect clusters_of([0, 10, 6], 3.999) == [(1, 0), (1, 6), (1, 10)]
+  expect clusters_of([0, 10, 5], 5) == [(1, 10), (2, 5)]  // The older cluster wins a tie.
+}
+
+test "a basket that's too far from the nearest cluster doesn't join another" {
+  // The nine at 0 could take in 6 and stay under 3 wide, but 10 is nearer.
+  expect clusters_of([0, 0, 0, 0, 0, 0, 0, 0, 0, 10, 6], 3) == [(1, 6), (1, 10), (9, 0)]
+}
+
+// Follows the nearest center down from this node, in exact fractions, along the first column.
+fn nearest_candidate(node: Node, amount: Amount) -> Summary {
+  var best = node.entries[0]
+  for entry in node.entries {
+    (a, b) = (entry.summary, best.summary)
+    gap_a = (a.columns[0].sum - a.count * Int(amount)).abs()
+    gap_b = (b.columns[0].sum - b.count * Int(amount)).abs()
+    if gap_a * b.count < gap_b * a.count { best = entry }
+  }
+
+  if best.below is :loaded(child) { nearest_candidate(child, amount) } else { best.summary }
+}
+
+test "in a deep tree, a basket joins the nearest cluster of the leaf that it reaches" {
+  var pager = tiny_pager(200), tree = Tree.empty(), expected = List<(Int, i128)>()
+  for at in 0..60 {
+    expect tree.add([i32(at * 1000), 0], 1, edit pager)
+    expected.push((1, at * 1000))
+  }
+
+  for at in 0..60 {
+    amount = i32(at * 1000 + 1)
+    if nearest_candidate(tree.root, amount).columns[0].sum == amount - 1 {
+      expected[at] = (2, 2 * amount - 1)
+    } else {
+      expected.push((1, amount))
+    }
+
+    expect tree.add([amount, 0], 1, edit pager)
+  }
+
+  found = tree.clusters(pager).map(cluster => (Int(cluster.count), cluster.columns[0].sum))
+  expect found.sorted() == expected.sorted()
+  expect tree.root.level >= 3 and found.size == 64  // Four were sent down a neighboring branch.
+}
+
+test "a tree keeps its totals and its shape, whenever it's saved and read back" (
+  seed: u8,
+  width: u8,
+  saves_every: u8,
+) {
+  var pager = tiny_pager(2000), tree = Tree.empty()
+  baskets = scattered(100, 500, seed)
+  for at, basket in baskets {
+    expect tree.add(basket, Width(width), edit pager)
+    if at % (Int(saves_every) + 1) == 0 {
+      tree = Tree.open(tree.save(edit pager), pager)
+      pager.note_saved()
+    }
+  }
+
+  expect totals_of_clusters(tree.clusters(pager)) == totals_of_baskets(baskets)
+
+  var sizes = List<Int>(), leaves = 0
+  tree.root.walk(0, pager, node => {
+    sizes.push(node.entries.size)
+    if node.level == 0 { leaves += 1 }
+  })
+
+  expect leaves == pager.leaves
+  expect sizes.all(size => size <= 4) and (leaves == 1 or sizes.all(size => size >= 2))
+}
+
+test "a full tree refuses a new cluster, and still lets a basket join one" {
+  var pager = tiny_pager(20), tree = Tree.empty(), amount: Amount = 0
+  while tree.add([amount, 0], 0, edit pager) { amount += 1 }
+  expect pager.leaves == pager.layout.max_leaves
+  expect tree.clusters(pager).size == amount
+  expect tree.add([0, 0], 0, edit pager)
+}
+
+test "a page that doesn't add up to its parent's entry is damage" {
+  var pager = tiny_pager(20)
+  leaf = pager.write(Node { level: 0, entries: [Entry { summary: Summary.of_basket([1, 2]) }] })
+  entry = Entry { summary: Summary.of_basket([1, 3]), below: :stored(leaf) }
+  var tree = Tree.open(pager.write(Node { level: 1, entries: [entry] }), pager)
+  expect tree.clusters(pager) fails :bad_page(0)
+  expect tree.add([0, 0], 0, edit pager) fails :bad_page(0)
+}
