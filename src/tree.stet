@@ -54,6 +54,23 @@ pub fn Tree.each_leaf(self, pager: Pager, visit: fn([Entry])) {
   @root.walk(0, pager, node => if node.level == 0 { visit(node.entries) })
 }
 
+// What saved trees take up and hold.
+pub data Usage { pages: List<u32> = [], leaves: Size = 0, baskets: i128 = 0 }
+
+// This reads the branches of a tree that was just opened, but not its leaves.
+pub fn Tree.add_usage(self, edit usage: Usage, pager: Pager) {
+  if @root.saved is some(link) { usage.pages.push(link.page) }
+  @root.walk(1, pager, node => {
+    for entry in node.entries {
+      if entry.below is :stored(link) { usage.pages.push(link.page) }
+      if node.level == 1 {
+        usage.leaves += 1
+        usage.baskets += entry.summary.count
+      }
+    }
+  })
+}
+
 // Writes what has changed, and returns the root's link.
 pub fn Tree.save(edit self, edit pager: Pager) -> Link? {
   if @is_empty() { none } else { @root.save(edit pager) }

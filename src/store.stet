@@ -1,0 +1,154 @@
+// The storage engine: a tree of clusters in one file.
+//
+// A save writes the changed nodes to free pages, syncs, and then writes the header. There are two
+// copies of that, and one is only written while the other is safely on the disk.
+import io
+import ./header { Header, Progress }
+import ./layout { Layout, block_bytes }
+import ./locks
+import ./node { Limits }
+import ./pager { Damage, Pager }
+import ./summary { Amount, Summary, Width, max_count }
+import ./tree { Tree, Usage }
+
+// The cache is emptied when it holds this many bytes of pages.
+const usual_cache_bytes = 64 << 20
+
+pub type Refusal = too_many_baskets | full
+
+pub Refusal is Shown {
+  fn text(self) -> LogLine { "the store can't count any more baskets" }
+}
+
+pub type Store {
+  pub readonly pager: Pager,
+  pub readonly width: Width,
+  pub readonly baskets: Size,
+  pub readonly progress: Progress,
+  tree: Tree,
+  cache_bytes: Size,
+  is_saved: Bool = true,
+}
+
+// Makes an empty store. It fails if the name is taken.
+pub fn create(path: Path, layout: Layout, width: Width) {
+  block = header.encode(Header { layout, width })
+  io.save_new(path, block + block)
+}
+
+// A writer's next save waits until the result is dropped.
+pub fn open_to_read(path: Path) -> Store {
+  file = io.open(path)
+  locks.set_header_lock(file, :shared)
+  (saved, _) = read_header(file)
+  load(file, saved, usual_cache_bytes)
+}
+
+pub fn open_to_write(path: Path, cache_bytes: Size = usual_cache_bytes) -> Store {
+  file = io.open_to_write(path, create: false)
+  locks.become_writer(file)
+  (saved, good_copy) = read_header(file)
+  store = load(file, saved, cache_bytes)
+
+  // The last run may have been stopped before its header was on the disk twice, or even once. Until
+  // it is, the pages that it freed aren't safe to reuse.
+  store.pager.file.sync()
+  write_header(store.pager.file, saved, 1 - good_copy)
+  store.pager.file.sync()
+  store.pager.trim()
+  store
+}
+
+type HeaderCopy = Int where 0 <= it <= 1
+
+// A save writes the first copy first, so that one is never the older.
+fn read_header(file: io.File) -> (Header, HeaderCopy) {
+  for number in 0..=1 {
+    block = file.read_exact(number * block_bytes, block_bytes) else break
+    if header.decode(block) is some(saved) { return (saved, number) }
+  }
+
+  fail Damage.bad_header
+}
+
+fn write_header(file: io.File, saved: Header, first: HeaderCopy) {
+  block = header.encode(saved)
+  locks.set_header_lock(file, :exclusive)
+  file.write_at(first * block_bytes, block)
+  file.sync()
+  file.write_at((1 - first) * block_bytes, block)
+  locks.set_header_lock(file, :unlock)
+}
+
+// The free pages aren't listed in the file. They're the ones that no branch links to.
+fn load(take file: io.File, saved: Header, cache_bytes: Size) -> Store {
+  var pager = Pager(file, saved.layout), usage = Usage {}
+  tree = Tree.open(saved.tree, pager)
+  tree.add_usage(edit usage, pager)
+  if usage.baskets != saved.baskets { fail Damage.bad_tree("its counts don't add up") }
+  pager.set_used(usage.pages, usage.leaves)
+
+  Store {
+    pager,
+    width: saved.width,
+    baskets: saved.baskets,
+    progress: saved.progress,
+    tree,
+    cache_bytes,
+  }
+}
+
+// Adds a basket. `progress` is how much of the input has been read once it's in, and no save has
+// one without the other.
+pub fn Store.absorb(edit self, amounts: [Amount], progress: Progress) {
+  require amounts.size == @pager.layout.columns
+
+  if @baskets >= max_count { fail Refusal.too_many_baskets }
+
+  @prepare_step()
+  limits = Limits { width: @width, leaves: @pager.layout.leaves_for_baskets() }
+  if not @tree.insert(Summary.of_basket(amounts), limits, edit @pager) { fail Refusal.full }
+
+  @baskets += 1
+  @advance(progress)
+}
+
+// Moves on in the input without adding a basket.
+pub fn Store.advance(edit self, progress: Progress) {
+  if progress != @progress { @is_saved = false }
+  @progress = progress
+}
+
+// Saves if one more step might not fit in the free pages, or if the cache is full.
+fn Store.prepare_step(edit self) {
+  is_cache_full = @pager.cached * @pager.layout.page_bytes > @cache_bytes
+  if is_cache_full or not @pager.has_room_for_step() { @save() }
+  if is_cache_full {
+    @tree.unload()
+    @pager.note_cache_emptied()
+  }
+
+  @is_saved = false
+}
+
+// Makes all the changes so far durable. After it fails, the store has to be opened again.
+pub fn Store.save(edit self) {
+  if @is_saved { return }
+
+  saved = Header {
+    layout: @pager.layout,
+    width: @width,
+    baskets: @baskets,
+    progress: @progress,
+    tree: @tree.save(edit @pager),
+  }
+
+  @pager.file.sync()
+  write_header(@pager.file, saved, 0)
+  @pager.note_saved()
+  @is_saved = true
+}
+
+pub fn Store.each_cluster(self, visit: fn(Summary)) {
+  @tree.each_leaf(@pager, leaf => for entry in leaf { visit(entry.summary) })
+}
