@@ -26,6 +26,8 @@ pub data Header {
   baskets: Size = 0,
   progress: Progress = Progress {},
   tree: Link? = none,
+  old_tree: Link? = none,  // what a rebuild has yet to move
+  rebuilds: Size = 0,
 }
 
 Header is Bytes { is_saved = true }

@@ -3,6 +3,7 @@
 import bytes { Bytes }
 import ./pager { Damage, Pager }
 import ./summary { Summary, Width }
+import ./tree { Tree }
 
 // Where a node is saved. The checksum is kept here and not in the page, so that a page that's stale
 // or in the wrong place fails it too.
@@ -83,6 +84,69 @@ fn Entry.insert(
   if not child.insert(cluster, limits, edit pager) { return false }
   @summary.add(cluster)
   true
+}
+
+// Hangs a whole leaf from the nearest branch. As with `insert`, the node may be left overfull.
+pub fn Node.graft(edit self, take leaf: Entry, edit pager: Pager) {
+  if @level == 1 {
+    @entries.push(leaf)
+  } else {
+    at = nearest(@entries, leaf.summary)
+    @entries[at].graft(leaf, @level - 1, edit pager)
+    split_if_overfull(edit @entries, at, edit pager)
+  }
+
+  pager.note_changed(edit @saved)
+}
+
+fn Entry.graft(edit self, take leaf: Entry, level: Size, edit pager: Pager) {
+  @load(level, edit pager)
+  :loaded(child) = edit @below else panic("it was just loaded")
+  added = leaf.summary
+  child.graft(leaf, edit pager)
+  @summary.add(added)
+}
+
+// One step of a rebuild: moves the last cluster below this node into the new tree, and gives up the
+// page of each node that this empties. If there's no room for the cluster, its whole leaf moves,
+// which takes no more leaves than before. So a rebuild never runs out of pages.
+//
+// Returns false if this node is a leaf that has to be moved whole.
+pub fn Node.move_last(edit self, edit into: Tree, limits: Limits, edit pager: Pager) -> Bool {
+  last = @entries.size - 1
+  if @level == 0 {
+    if not into.insert(@entries[last].summary, limits, edit pager) { return false }
+    @entries.truncate(last)
+  } else {
+    match @entries[last].move_last(edit into, @level - 1, limits, edit pager) {
+      :moved => {}
+      :emptied => {
+        @entries.truncate(last)
+        pager.note_emptied(@level - 1)
+      }
+      :refused => into.graft(@entries.remove(last), edit pager)
+    }
+  }
+
+  pager.note_changed(edit @saved)
+  true
+}
+
+type Move = moved | emptied | refused
+
+fn Entry.move_last(
+  edit self,
+  edit into: Tree,
+  level: Size,
+  limits: Limits,
+  edit pager: Pager,
+) -> Move {
+  @load(level, edit pager)
+  :loaded(child) = edit @below else panic("it was just loaded")
+  if not child.move_last(edit into, limits, edit pager) { return :refused }
+  if child.entries.is_empty() { return :emptied }
+  @summary = total(child.entries)
+  :moved
 }
 
 // Replaces an entry by two, if its child has outgrown a page.

@@ -2,6 +2,9 @@
 //
 // A save writes the changed nodes to free pages, syncs, and then writes the header. There are two
 // copies of that, and one is only written while the other is safely on the disk.
+//
+// A rebuild sets the tree aside, and moves its clusters into a new one a step at a time. Each is in
+// just one of the two trees after any step, so a rebuild is saved and resumed like other work.
 import io
 import ./header { Header, Progress }
 import ./layout { Layout, block_bytes }
@@ -10,13 +13,14 @@ import ./node { Limits }
 import ./pager { Damage, Pager }
 import ./summary { Amount, Summary, Width, max_count }
 import ./tree { Tree, Usage }
+import ./widening
 
 // The cache is emptied when it holds this many bytes of pages.
 const usual_cache_bytes = 64 << 20
 
-pub type Refusal = too_many_baskets | full
+pub type TooManyBaskets {}
 
-pub Refusal is Shown {
+pub TooManyBaskets is Shown {
   fn text(self) -> LogLine { "the store can't count any more baskets" }
 }
 
@@ -25,7 +29,9 @@ pub type Store {
   pub readonly width: Width,
   pub readonly baskets: Size,
   pub readonly progress: Progress,
+  pub readonly rebuilds: Size,
   tree: Tree,
+  old_tree: Tree,  // empty, except during a rebuild
   cache_bytes: Size,
   is_saved: Bool = true,
 }
@@ -84,7 +90,9 @@ fn write_header(file: io.File, saved: Header, first: HeaderCopy) {
 fn load(take file: io.File, saved: Header, cache_bytes: Size) -> Store {
   var pager = Pager(file, saved.layout), usage = Usage {}
   tree = Tree.open(saved.tree, pager)
+  old_tree = Tree.open(saved.old_tree, pager)
   tree.add_usage(edit usage, pager)
+  old_tree.add_usage(edit usage, pager)
   if usage.baskets != saved.baskets { fail Damage.bad_tree("its counts don't add up") }
   pager.set_used(usage.pages, usage.leaves)
 
@@ -93,7 +101,9 @@ fn load(take file: io.File, saved: Header, cache_bytes: Size) -> Store {
     width: saved.width,
     baskets: saved.baskets,
     progress: saved.progress,
+    rebuilds: saved.rebuilds,
     tree,
+    old_tree,
     cache_bytes,
   }
 }
@@ -103,14 +113,37 @@ fn load(take file: io.File, saved: Header, cache_bytes: Size) -> Store {
 pub fn Store.absorb(edit self, amounts: [Amount], progress: Progress) {
   require amounts.size == @pager.layout.columns
 
-  if @baskets >= max_count { fail Refusal.too_many_baskets }
+  if @baskets >= max_count { fail TooManyBaskets {} }
 
-  @prepare_step()
-  limits = Limits { width: @width, leaves: @pager.layout.leaves_for_baskets() }
-  if not @tree.insert(Summary.of_basket(amounts), limits, edit @pager) { fail Refusal.full }
+  // This ends because each rebuild raises the width, and in the end any cluster can be joined.
+  basket = Summary.of_basket(amounts)
+  loop {
+    @finish_rebuild()
+    @prepare_step()
+    limits = Limits { width: @width, leaves: @pager.layout.leaves_for_baskets() }
+    if @tree.insert(basket, limits, edit @pager) { break }
+    @start_rebuild()
+  }
 
   @baskets += 1
   @advance(progress)
+}
+
+pub fn Store.is_rebuilding(self) -> Bool { not @old_tree.is_empty() }
+
+fn Store.start_rebuild(edit self) {
+  require not @is_rebuilding()
+
+  @width = widening.next_width(@tree, @width, @pager)
+  @old_tree = replace(edit @tree, Tree.empty())
+  @rebuilds += 1
+}
+
+fn Store.finish_rebuild(edit self) {
+  while @is_rebuilding() {
+    @prepare_step()
+    @old_tree.move_last(edit @tree, @width, edit @pager)
+  }
 }
 
 // Moves on in the input without adding a basket.
@@ -125,6 +158,7 @@ fn Store.prepare_step(edit self) {
   if is_cache_full or not @pager.has_room_for_step() { @save() }
   if is_cache_full {
     @tree.unload()
+    @old_tree.unload()
     @pager.note_cache_emptied()
   }
 
@@ -141,6 +175,8 @@ pub fn Store.save(edit self) {
     baskets: @baskets,
     progress: @progress,
     tree: @tree.save(edit @pager),
+    old_tree: @old_tree.save(edit @pager),
+    rebuilds: @rebuilds,
   }
 
   @pager.file.sync()
@@ -151,4 +187,5 @@ pub fn Store.save(edit self) {
 
 pub fn Store.each_cluster(self, visit: fn(Summary)) {
   @tree.each_leaf(@pager, leaf => for entry in leaf { visit(entry.summary) })
+  @old_tree.each_leaf(@pager, leaf => for entry in leaf { visit(entry.summary) })
 }

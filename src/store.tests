@@ -74,5 +74,97 @@ test "the basket after the largest count is refused" {
   create("store", tiny_layout(20), 0)
   var store = open_to_write("store")
   store.baskets = max_count
-  expect store.absorb([1, 2], Progress {}) fails Refusal.too_many_baskets
+  expect store.absorb([1, 2], Progress {}) fails TooManyBaskets {}
+}
+
+// Whether the root mean square distance between two of its baskets is within the limit.
+fn is_within(cluster: Summary, width: Width) -> Bool {
+  count = i128(cluster.count)
+  var spread: i128 = 0
+  for column in cluster.columns { spread += count * column.squares - column.sum * column.sum }
+  2_000_000 * spread <= i128(width.units) * width.units * count * (count - 1)
+}
+
+// The saved store has just the baskets that it says it has read, and keeps to its limits.
+fn expect_sound(baskets: [[Amount; 2]]) {
+  store = open_to_read("store")
+  clusters = store.clusters()
+  expect totals_of_clusters(clusters) == totals_of_baskets(baskets[..store.progress.lines])
+  expect clusters.all(cluster => is_within(cluster, store.width))
+  expect Fs.files["store"].size <= store.pager.layout.allowance
+}
+
+type Pages = Int where 13 <= it <= 120
+
+fn expect_absorbed(baskets: [[Amount; 2]], pages: Pages) {
+  create("store", tiny_layout(pages), 0)
+  Fs.max_file_size = tiny_layout(pages).allowance
+  resume(baskets)
+  expect_sound(baskets)
+  expect open_to_read("store").baskets == baskets.size
+}
+
+test "a full store widens its clusters and goes on" (pages: Pages, seed: u8) {
+  expect_absorbed(scattered(300, 10_000, seed), pages)
+  expect open_to_read("store").rebuilds > 0
+}
+
+test "any baskets are absorbed" (baskets: List<[Amount; 2]>) { expect_absorbed(baskets, 13) }
+
+type Order = rising | falling | doubling | two_ends | all_alike
+
+test "awkward orders are absorbed" {
+  order = each(Order.all)
+  amounts = List.filled_by(600, at => match order {
+    :rising => at
+    :falling => -at * at
+    :doubling => (1 << (at / 20)) + at % 20
+    :two_ends => if at % 2 == 0 { 2147483647 - at } else { -2147483648 + at }
+    :all_alike => 7
+  })
+
+  expect_absorbed(amounts.map(amount => [i32(amount), i32(amount / 2)]), each(13, 30, 120))
+}
+
+test "a rebuild that merges nothing and has no leaf to spare still fits" {
+  create("store", tiny_layout(each(13, 40, 120)), 0)
+  var store = open_to_write("store")
+  baskets = scattered(1000, 1_000_000)
+  limits = Limits { width: 0, leaves: store.pager.layout.max_leaves }
+  for at, basket in baskets {
+    store.prepare_step()
+    if not store.tree.insert(Summary.of_basket(basket), limits, edit store.pager) { break }
+    store.baskets += 1
+    store.advance(Progress { lines: at + 1 })
+  }
+
+  expect store.pager.leaves == store.pager.layout.max_leaves
+  for _ in 0..3 {
+    store.old_tree = replace(edit store.tree, Tree.empty())
+    while store.is_rebuilding() {
+      store.prepare_step()
+      store.old_tree.move_last(edit store.tree, 0, edit store.pager)
+      store.save()
+      expect_sound(baskets)
+    }
+  }
+
+  expect store.clusters().size == store.baskets
+}
+
+test "groups that are far apart stay apart" {
+  create("store", tiny_layout(60), 0)
+  var baskets = scattered(2000, 100)
+  for at, edit basket in baskets { basket[0] += i32(at % 4 * 10_000) }
+  resume(baskets)
+
+  var sizes = [0; 4]
+  for cluster in saved_clusters() {
+    center = Int(cluster.columns[0].sum / cluster.count)
+    group = (center + 5000) / 10_000
+    expect (center - group * 10_000).abs() <= 100
+    sizes[group] += cluster.count
+  }
+
+  expect sizes == [500; 4] and open_to_read("store").rebuilds > 0
 }

@@ -1,7 +1,7 @@
 // A whole tree of clusters. Its root is always in memory, and is never a leaf.
 import ./node { Entry, Limits, Link, Node, split_if_overfull }
 import ./pager { Damage, Pager }
-import ./summary { Summary }
+import ./summary { Summary, Width }
 
 // An empty tree's root has no entries, and takes no page.
 pub type Tree { pub readonly root: Node }
@@ -31,6 +31,21 @@ pub fn Tree.insert(edit self, cluster: Summary, limits: Limits, edit pager: Page
   if not @root.insert(cluster, limits, edit pager) { return false }
   @grow_if_overfull(edit pager)
   true
+}
+
+// Adds a whole leaf from another tree.
+pub fn Tree.graft(edit self, take leaf: Entry, edit pager: Pager) {
+  if @is_empty() { return @plant(leaf, edit pager) }
+
+  @root.graft(leaf, edit pager)
+  @grow_if_overfull(edit pager)
+}
+
+// One step of a rebuild. It moves at least one cluster, and stays within the layout's leaves.
+pub fn Tree.move_last(edit self, edit into: Tree, width: Width, edit pager: Pager) {
+  require not @is_empty()
+
+  _ = @root.move_last(edit into, Limits { width, leaves: pager.layout.max_leaves }, edit pager)
 }
 
 // Gives an empty tree its first leaf.

@@ -1,0 +1,45 @@
+// Chooses the width limit for a rebuild. Any higher limit would be safe, so this only has to be a
+// good guess: too low means another rebuild soon, and too high loses detail for good.
+import ./node { Entry }
+import ./pager { Pager }
+import ./summary { Width }
+import ./tree { Tree }
+
+// Aims for a width at which half of the clusters could join a neighbor in their leaf.
+pub fn next_width(tree: Tree, width: Width, pager: Pager) -> Width {
+  claim if succeeds { result > width }
+
+  var medians = List<F64>()
+  tree.each_leaf(pager, leaf => if leaf.size > 1 { medians.push(median(narrowest_joins(leaf))) })
+  raised(width, if medians.is_empty() { 0.0 } else { median(medians) })
+}
+
+// The least raise is a fixed share, so that a store is only ever rebuilt a limited number of times.
+fn raised(width: Width, wanted: F64) -> Width {
+  units = (wanted * 1000.0).ceil().to_int() else panic("a cluster's width is finite")
+  Width.units(max(units, width.units + width.units / 32 + 1))
+}
+
+// For each of a leaf's clusters, the least width at which it could join another.
+fn narrowest_joins(leaf: [Entry]) -> List<F64> {
+  var widths = List.filled(leaf.size, F64.infinity())
+  for a in 0..leaf.size {
+    for b in 0..a {
+      width = leaf[a].summary.joined_width(leaf[b].summary)
+      widths[a] = min(widths[a], width)
+      widths[b] = min(widths[b], width)
+    }
+  }
+
+  widths
+}
+
+fn median(values: [F64]) -> F64 {
+  require values.size > 0
+
+  values.sorted_by(value => value)[(values.size - 1) / 2]
+}
+
+expect raised(0, 0.0) == 0.001
+expect raised(32, 7.5) == 33.001
+expect raised(2, 7.5) == 7.5
