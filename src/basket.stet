@@ -1,0 +1,50 @@
+// A line of input: a basket's amounts, with commas between them.
+import ./summary { Amount }
+
+pub type Problem = wrong_columns(found: Size, expected: Size) | bad_amount(column: Size)
+
+pub Problem is Shown {
+  fn text(self) -> LogLine {
+    match self {
+      :wrong_columns(found, expected) => "the store has {expected} columns, and this has {found}"
+      :bad_amount(column) => "column {column} isn't a whole number from -2147483648 to 2147483647"
+    }
+  }
+}
+
+const byte_order_mark: [u8] = [0xef, 0xbb, 0xbf]
+
+// Returns none for a blank line or a comment.
+pub fn parse(line: [u8], columns: Size) -> List<Amount>? {
+  claim if succeeds and result is some(amounts) { amounts.size == columns }
+
+  text = (line.strip_prefix(byte_order_mark) else line).trim()
+  if text.is_empty() or text[0] == '#' { return none }
+
+  var amounts = List<Amount>()
+  amounts.reserve(columns)
+  for field in text.split(',') {
+    amounts.push(parse_amount(field) else fail Problem.bad_amount(amounts.size + 1))
+  }
+
+  if amounts.size != columns { fail Problem.wrong_columns(amounts.size, columns) }
+  amounts
+}
+
+fn parse_amount(field: [u8]) -> Amount? { i32.of(try field.trim().to_int()) }
+
+expect parse(" 3, -4 ,0\r\n", 3) == [3, -4, 0]
+expect parse("\u{feff}2147483647,-2147483648\n", 2) == [2147483647, -2147483648]
+expect parse("# milk,eggs\n", 2) is none and parse(" \r\n", 2) is none
+expect parse("1,2\n", 3) fails :wrong_columns(2, 3)
+expect parse("1,2\n", 1) fails :wrong_columns(2, 1)
+
+test "an amount is a whole number that fits in 32 bits" {
+  field = each("", "x", "1.5", "1 2", "2147483648", "-2147483649", "99999999999999999999")
+  expect parse("1,{field}\n", 2) fails :bad_amount(2)
+}
+
+test "a basket reads back" (first: Amount, rest: List<Amount>) {
+  amounts = [first] + rest
+  expect parse(amounts.map(amount => "{amount}").join(","), amounts.size) == amounts
+}

@@ -1,0 +1,55 @@
+// What the commands print about a store.
+import ./store { Store }
+import ./summary { Count, Summary }
+
+type Mean = Decimal(3)
+
+// A line for each cluster, the largest first. It has the size and the center, or with `is_exact`,
+// the size, the sums and the sums of squares.
+pub fn clusters(store: Store, is_exact: Bool) -> List<Text> {
+  var rows = List<(Int, Text)>()
+  store.each_cluster(cluster => {
+    rows.push((-cluster.count, if is_exact { sums_line(cluster) } else { center_line(cluster) }))
+  })
+
+  rows.sort()
+  var lines = List<Text>()
+  for (_, line) in take rows { lines.push(line) }
+  lines
+}
+
+fn center_line(cluster: Summary) -> Text {
+  means = cluster.columns.map(column => "{mean(column.sum, cluster.count)}")
+  "{cluster.count},{means.join(",")}\n"
+}
+
+fn mean(sum: i128, count: Count) -> Mean {
+  Mean.units(Int((sum * 1000).div_round(count, :half_even) else panic("a count isn't zero")))
+}
+
+fn sums_line(cluster: Summary) -> Text {
+  sums = cluster.columns.map(column => "{column.sum}")
+  squares = cluster.columns.map(column => "{column.squares}")
+  "{cluster.count},{sums.join(",")},{squares.join(",")}\n"
+}
+
+// Counting the clusters reads every page, so this also finds any damage.
+pub fn status(store: Store) -> Text {
+  var clusters = 0
+  store.each_cluster(_ => clusters += 1)
+  (layout, progress) = (store.pager.layout, store.progress)
+  """
+    columns: {layout.columns}
+    baskets: {store.baskets}
+    clusters: {clusters}
+    width limit: {store.width}
+    rebuilds: {store.rebuilds}{if store.is_rebuilding() { ", the last unfinished" } else { "" }}
+    leaves: {store.pager.leaves} of {layout.leaves_for_baskets()}
+    bytes: {store.pager.file.size()} of {layout.allowance}
+    batch: {progress.batch}{if progress.is_finished { "" } else { ", unfinished" }}
+    lines read: {progress.lines}
+
+    """
+}
+
+expect mean(2, 3) == 0.667 and mean(-2, 3) == -0.667 and mean(-1, 10_000) == 0
