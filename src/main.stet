@@ -2,6 +2,7 @@
 import cli
 import io
 import settings
+import ./feed
 import ./layout { Allowance, Columns, SparePercent }
 import ./report
 import ./store
@@ -10,14 +11,21 @@ import ./summary { Width }
 // Groups similar shopping baskets into clusters, in a file of a fixed size.
 type Command =
   | create(store: cli.File, Create)  // make an empty store
-  | show(store: cli.File, Show)      // print each cluster's size and center
-  | status(store: cli.File)          // check every page, and describe the store
+  | absorb(store: cli.File, input: cli.FileOrDash?, Absorb)  // add baskets, or resume adding them
+  | show(store: cli.File, Show)  // print each cluster's size and center
+  | status(store: cli.File)  // check every page, and describe the store
 
 data Create {
   columns: Columns,          // how many amounts a basket has
   size: Text,                // the most that the file may take, such as 500K or 64M
   width: Width = 0,          // the width limit to begin with
   spare: SparePercent = 25,  // the share kept free for saving; 50 is fastest, 0 holds the most
+}
+
+data Absorb {
+  batch: Size?,        // the input's number: the last one resumes, and a higher one begins anew
+  abandon: Bool,       // begin a new batch even though the last is unfinished
+  skip_invalid: Bool,  // report an invalid line and go on
 }
 
 data Show {
@@ -30,6 +38,7 @@ Create is cli.Cli {
   columns as "--columns N", size as "--size BYTES", spare as "--spare PERCENT"
 }
 
+Absorb is cli.Cli { batch as "--batch N" }
 Show is cli.Cli
 
 fn create(path: Path, options: Create) {
@@ -42,6 +51,19 @@ fn create(path: Path, options: Create) {
   }
 
   store.create(path, planned, options.width)
+}
+
+fn absorb(path: Path, input_path: Path?, options: Absorb) {
+  var input = io.reader_or_stdin(input_path), opened = store.open_to_write(path)
+  before = opened.baskets
+  feed.absorb(edit opened, edit input, feed.Options {
+    batch: options.batch,
+    abandons: options.abandon,
+    skips_invalid: options.skip_invalid,
+  })
+
+  added = opened.baskets - before
+  Console.print("absorbed {added.with_noun("basket", "baskets")}, {opened.baskets} in all")
 }
 
 // The store is closed before anything is printed, so that a slow reader can't hold up a writer.
@@ -58,6 +80,7 @@ fn status(path: Path) {
 fn run() {
   match cli.read<Command>("clusters") {
     :create(file, options) => create(file.path(), options)
+    :absorb(file, input, options) => absorb(file.path(), input?.path(), options)
     :show(file, options) => show(file.path(), options)
     :status(file) => status(file.path())
   }

@@ -1,5 +1,6 @@
 // These tests run the real main on a simulated machine.
-import server/scenarios { CommandResult, read_file_bytes, run_command, write_file }
+import tasks
+import server/scenarios { CommandResult, read_file_bytes, run_command, start_command, write_file }
 
 fn with_tool(scene: fn()) { scenarios.run(main, autostart: false, scene) }
 
@@ -50,5 +51,116 @@ test "a file that's missing or isn't a store is reported" with scenarios {
     expect run_command("status notes") == refusal("it isn't a store, or its header is damaged")
     expect run_command("create notes --columns 2 --size 1M").exit_code == 1
     expect read_file_bytes("notes") == "hello".bytes
+  })
+}
+
+// Runs the scene with an empty store called s, for baskets of two amounts.
+fn with_store(scene: fn()) {
+  with_tool(() => {
+    expect run_command("create s --columns 2 --size 64K --width 3") == CommandResult {}
+    scene()
+  })
+}
+
+fn printed(text: Str) -> CommandResult { CommandResult { stdout: text } }
+fn sums() -> Text { run_command("show s --sums").stdout }
+
+test "the clusters are printed, the largest first" with scenarios {
+  with_store(() => {
+    write_file("in", "# milk,beer\r\n0,12\r\n2,0\n\n3,-1\n3,0\n")
+    expect run_command("absorb s in") == printed("absorbed 4 baskets, 4 in all\n")
+    expect run_command("show s") == printed("3,2.667,-0.333\n1,0.000,12.000\n")
+    expect sums() == "3,8,-1,22,1\n1,0,12,0,144\n"
+  })
+}
+
+test "an input that's given again is only read where it has grown" with scenarios {
+  with_store(() => {
+    expect run_command("absorb s", input: "1,1\n") == printed("absorbed 1 basket, 1 in all\n")
+    expect run_command("absorb s -", input: "1,1\n") == printed("absorbed 0 baskets, 1 in all\n")
+    expect run_command("absorb s", input: "1,1\n1,2\n") == printed("absorbed 1 basket, 2 in all\n")
+    expect sums() == "2,2,3,2,5\n"
+  })
+}
+
+test "another input needs a higher batch number" with scenarios {
+  with_store(() => {
+    expect run_command("absorb s", input: "1,1\n").exit_code == 0
+    expect run_command("absorb s", input: each("1,2\n1,1\n", "1,1", ""))
+      == refusal("this isn't the input of batch 1. For a new input, pass a higher --batch")
+
+    for _ in 0..2 {
+      expect run_command("absorb s --batch 5", input: "1,1\n").exit_code == 0
+    }
+
+    expect run_command("absorb s --batch 1", input: "1,1\n")
+      == refusal("the store has moved on to batch 5")
+    expect sums() == "2,2,2,2,2\n"
+  })
+}
+
+test "an invalid line stops the run, which resumes once it's mended or skipped" with scenarios {
+  with_store(() => {
+    write_file("in", "1,1\n1\n1,2\n")
+    expect run_command("absorb s in") == refusal("line 2: the store has 2 columns, and this has 1")
+    expect sums() == "1,1,1,1,1\n"
+
+    if each(true, false) {
+      expect run_command("absorb s in --skip-invalid") == CommandResult {
+        stdout: "absorbed 1 basket, 2 in all\n",
+        stderr: "clusters: skipped line 2: the store has 2 columns, and this has 1\n",
+      }
+
+      expect sums() == "2,2,3,2,5\n"
+    } else {
+      write_file("in", "1,1\n1,0\n1,2\n")
+      expect run_command("absorb s in") == printed("absorbed 2 baskets, 3 in all\n")
+      expect sums() == "3,3,3,3,5\n"
+    }
+  })
+}
+
+test "a line that may be cut short waits for its newline" with scenarios {
+  with_store(() => {
+    expect run_command("absorb s", input: "1,1\n1,3")
+      == refusal("line 2 has no newline, so it may be cut short. End it, and run this again")
+    expect run_command("absorb s", input: "1,1\n1,30\n").exit_code == 0
+    expect sums() == "1,1,1,1,1\n1,1,30,1,900\n"
+  })
+}
+
+test "an unfinished batch isn't dropped by accident" with scenarios {
+  with_store(() => {
+    expect run_command("absorb s", input: each("x\n", "1,1", "# a\nx\n")).exit_code == 1
+    expect run_command("status s").stdout.contains("batch: 1, unfinished\n")
+    expect run_command("absorb s --batch 2", input: "2,2\n")
+      == refusal("batch 1 is unfinished. Resume it, or pass --abandon")
+    expect run_command("absorb s --batch 2 --abandon", input: "2,2\n").exit_code == 0
+    expect sums() == "1,2,2,4,4\n"
+  })
+}
+
+test "an endless input is saved as it comes, and can be shown, killed and resumed" with scenarios {
+  with_store(() => {
+    process = start_command("absorb s")
+    process.type_text("1,1\n1,")
+    _ = tasks.sleep(2s)
+    expect sums() == "1,1,1,1,1\n"
+    expect run_command("absorb s") == refusal("another run is adding baskets to the store")
+
+    process.type_text("2\n")
+    _ = tasks.sleep(2s)
+    process.signal(:kill)
+    expect sums() == "2,2,3,2,5\n"
+    expect run_command("absorb s", input: "1,1\n1,2\n1,3\n")
+      == printed("absorbed 1 basket, 3 in all\n")
+  })
+}
+
+test "absorb makes no store, and leaves one alone if the input is missing" with scenarios {
+  with_store(() => {
+    expect run_command("absorb x", input: "1,1\n") == refusal("\"x\": no such file or folder")
+    expect run_command("absorb s x") == refusal("\"x\": no such file or folder")
+    expect read_file_bytes("x") is none and sums() == ""
   })
 }

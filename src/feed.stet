@@ -1,0 +1,145 @@
+// Feeds lines of input to a store, starting after those that it already has.
+//
+// A store remembers how much it has read of one input, its current batch. Giving it that batch
+// again resumes it, and a higher number begins another. So any command is safe to repeat.
+import crc
+import io
+import tasks
+import ./basket
+import ./header { Progress }
+import ./store { Store }
+
+// About how long a basket can wait to be saved.
+const save_interval = 1s
+
+pub data Options {
+  batch: Size? = none,  // none for the current one
+  abandons: Bool = false,
+  skips_invalid: Bool = false,
+}
+
+// Why the input can't be read to its end. All the lines before the trouble are saved.
+pub type Stop =
+  | old_batch(current: Size)
+  | unfinished_batch(current: Size)
+  | different_input(batch: Size)
+  | invalid_line(number: Size, basket.Problem)
+  | unended_line(number: Size)
+  | unreadable(io.Error)
+
+pub Stop is Shown {
+  fn text(self) -> LogLine {
+    match self {
+      :old_batch(current) => "the store has moved on to batch {current}"
+      :unfinished_batch(current) => "batch {current} is unfinished. Resume it, or pass --abandon"
+      :different_input(batch) =>
+        "this isn't the input of batch {batch}. For a new input, pass a higher --batch"
+      :invalid_line(number, problem) => "line {number}: {problem}"
+      :unended_line(number) =>
+        "line {number} has no newline, so it may be cut short. End it, and run this again"
+      :unreadable(error) => "{error}"
+    }
+  }
+}
+
+// Where to begin reading, given where the store has got to.
+fn starting_point(progress: Progress, options: Options) -> Progress {
+  batch = options.batch else progress.batch
+  if batch == progress.batch { return progress }
+  if batch < progress.batch { fail Stop.old_batch(progress.batch) }
+  if not progress.is_finished and not options.abandons {
+    fail Stop.unfinished_batch(progress.batch)
+  }
+
+  Progress { batch, is_finished: false }
+}
+
+pub fn absorb(edit store: Store, edit input: io.Reader, options: Options) {
+  start = starting_point(store.progress, options)
+  skip_what_was_read(edit input, start)
+  store.advance(start)
+
+  absorb_lines(edit store, edit input, options) catch Stop(reason) {
+    store.save()
+    fail reason
+  }
+
+  store.advance(Progress { ..store.progress, is_finished: true })
+  store.save()
+}
+
+// The input has to begin with the very bytes that were read before.
+fn skip_what_was_read(edit input: io.Reader, progress: Progress) {
+  var left: Int = progress.bytes, checksum: u64 = 0
+  while left > 0 {
+    size = min(left, fill(edit input, 1))
+    if size == 0 { break }
+    checksum = crc.crc64(checksum, input.buffered()[..size])
+    input.skip(size)
+    left -= size
+  }
+
+  if left > 0 or checksum != progress.checksum { fail Stop.different_input(progress.batch) }
+}
+
+fn absorb_lines(edit store: Store, edit input: io.Reader, options: Options) {
+  var save_at = Clock.monotonic() + save_interval, searched = 0
+  loop {
+    while input.buffered()[searched..].find('\n') is some(at) {
+      size = searched + at + 1
+      absorb_line(edit store, input.buffered()[..size], options)
+      input.skip(size)
+      searched = 0
+    }
+
+    searched = input.buffered().size
+    if not arrives_before(save_at, edit input) {
+      store.save()
+      save_at = Clock.monotonic() + save_interval
+    }
+
+    if fill(edit input, searched + 1) == searched { break }
+  }
+
+  if not input.buffered().trim().is_empty() {
+    store.advance(Progress { ..store.progress, is_finished: false })
+    fail Stop.unended_line(store.progress.lines + 1)
+  }
+}
+
+fn absorb_line(edit store: Store, line: [u8], options: Options) {
+  before = Progress { ..store.progress, is_finished: false }
+  after = Progress {
+    ..before,
+    lines: before.lines + 1,
+    bytes: before.bytes + line.size,
+    checksum: crc.crc64(before.checksum, line),
+  }
+
+  parsed = basket.parse(line, store.pager.layout.columns) catch problem {
+    if not options.skips_invalid {
+      store.advance(before)
+      fail Stop.invalid_line(after.lines, problem)
+    }
+
+    Log.line("clusters: skipped line {after.lines}: {problem}")
+    none
+  }
+
+  if parsed is some(amounts) { store.absorb(amounts, after) } else { store.advance(after) }
+}
+
+// Whether more of the input, or its end, comes before the deadline. If the read fails for another
+// reason, it fails again in `fill`.
+fn arrives_before(deadline: MonotonicTime, edit input: io.Reader) -> Bool {
+  now = Clock.monotonic()
+  if now >= deadline { return false }
+
+  wanted = input.buffered().size + 1
+  _ = tasks.limit_waits(deadline - now, () => input.fill(wanted)) catch _ { return false }
+  true
+}
+
+fn fill(edit input: io.Reader, size: Int) -> Int {
+  input.fill(size) catch e { fail Stop.unreadable(e) }
+}
