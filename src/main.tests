@@ -1,6 +1,9 @@
 // These tests run the real main on a simulated machine.
 import tasks
-import server/scenarios { CommandResult, read_file_bytes, run_command, start_command, write_file }
+import server/scenarios {
+  CommandResult, check_all_or_nothing, check_concurrent, power_loss, read_file_bytes, remove_file,
+  run_command, start_command, write_file,
+}
 
 fn with_tool(scene: fn()) { scenarios.run(main, autostart: false, scene) }
 
@@ -162,5 +165,56 @@ test "absorb makes no store, and leaves one alone if the input is missing" with 
     expect run_command("absorb x", input: "1,1\n") == refusal("\"x\": no such file or folder")
     expect run_command("absorb s x") == refusal("\"x\": no such file or folder")
     expect read_file_bytes("x") is none and sums() == ""
+  })
+}
+
+// Baskets with this many columns fill a page sixteen at a time.
+const wide_store = "create s --columns 10 --size 120K"
+
+fn wide_baskets(count: Size) -> Text {
+  List.filled_by(count, at => "{at * at % 1009},{at * 37 % 101},0,0,0,0,0,0,0,{at}\n").join("")
+}
+
+test "whatever fails, running absorb again gives the same clusters" with scenarios {
+  set_time_limit(120s)
+  with_tool(() => {
+    write_file("in", wide_baskets(70))
+    expect run_command(wide_store).exit_code == 0 and run_command("absorb s in").exit_code == 0
+    expect not run_command("status s").stdout.contains("rebuilds: 0")
+    expected = sums()
+    remove_file("s")
+    expect run_command(wide_store).exit_code == 0
+
+    simulate(() => { _ = run_command("absorb s in") })
+    expect read_file_bytes("s") is some(bytes) and bytes.size <= 120 * 1024
+    expect run_command("absorb s in").stdout.ends_with(", 70 in all\n")
+    power_loss()
+    expect sums() == expected
+  })
+}
+
+test "a store is made whole or not at all" with scenarios {
+  with_tool(() => check_all_or_nothing(wide_store, reads: ["status s"]))
+}
+
+table Concurrent | arguments: Str {
+  absorb         | "absorb s first"
+  absorb_next    | "absorb s second --batch 2"
+  show           | "show s"
+  create         | "create t --columns 2 --size 64K"
+}
+
+test "two commands at once act as if one ran after the other" with scenarios {
+  with_store(() => {
+    write_file("first", "1,1\n")
+    expect run_command("absorb s first").exit_code == 0
+    write_file("first", "1,1\n1,2\n")
+    write_file("second", "9,9\n")
+    check_concurrent(
+      each(Concurrent.all).arguments,
+      each(Concurrent.all).arguments,
+      reads: ["show s --sums", "status t"],
+      busy: ["another run"],
+    )
   })
 }

@@ -168,3 +168,83 @@ test "groups that are far apart stay apart" {
 
   expect sizes == [500; 4] and open_to_read("store").rebuilds > 0
 }
+
+// Enough baskets to rebuild a small tree twice, and what they come to if nothing goes wrong.
+fn undisturbed_run() -> (List<[Amount; 2]>, List<Summary>) {
+  baskets = scattered(45, 1000)
+  create("undisturbed", tiny_layout(26), 0)
+  resume(baskets, "undisturbed")
+  expect open_to_read("undisturbed").rebuilds >= 2
+  (baskets, saved_clusters("undisturbed"))
+}
+
+type Fault = kill | power_cut | garbling_power_cut | failed_change
+
+// Resumes the store, with a fault after that many changes to the disk. Returns false if the run
+// finished first.
+fn is_interrupted(baskets: [[Amount; 2]], fault: Fault, changes: Int) -> Bool {
+  Fs.garbles_torn_writes = fault is :garbling_power_cut
+  if fault is :kill | :failed_change {
+    Fs.failing_changes = [changes]
+  } else {
+    Disk.power_loss_after = changes
+  }
+
+  var has_failed = false
+  resume(baskets) catch io.Error(_) { has_failed = true }
+  Fs.failing_changes = []
+  match fault {
+    :kill => Disk.kill_process()
+    :failed_change => Disk.drop_cache()
+    :power_cut | :garbling_power_cut => Disk.restart(changes)
+  }
+
+  has_failed
+}
+
+test "a run that's stopped at any write resumes to the very same clusters" {
+  set_time_limit(120s)
+  (baskets, expected) = undisturbed_run()
+  fault = each(Fault.all)
+  var changes = 0, rebuilds_interrupted = 0
+  loop {
+    io.remove("store")
+    create("store", tiny_layout(26), 0)
+    if not is_interrupted(baskets, fault, changes) { break }
+
+    expect_sound(baskets)
+    if open_to_read("store").is_rebuilding() { rebuilds_interrupted += 1 }
+    resume(baskets)
+    expect saved_clusters() == expected
+    changes += 1
+  }
+
+  expect saved_clusters() == expected and rebuilds_interrupted > 10
+}
+
+test "so does one that's stopped again and again" (faults: List<(Fault, u8)>) {
+  (baskets, expected) = undisturbed_run()
+  create("store", tiny_layout(26), 0)
+  var lines = 0
+  for (fault, changes) in faults {
+    if not is_interrupted(baskets, fault, changes % 40) { lines = baskets.size }
+    expect_sound(baskets)
+    expect open_to_read("store").progress.lines >= lines  // A finished run is never undone.
+  }
+
+  resume(baskets)
+  expect saved_clusters() == expected
+}
+
+test "a damaged store is reported, unless the damage is to nothing that it needs" (
+  at: u16,
+  flipped: u8,
+  is_cut: Bool,
+) {
+  (_, expected) = undisturbed_run()
+  var bytes = Fs.files["undisturbed"]
+  index = bytes.size - 1 - Int(at) % bytes.size
+  if is_cut { bytes.truncate(index) } else { bytes[index] ^= flipped }
+  Fs.files["store"] = bytes
+  expect (saved_clusters() catch Damage(_) { expected }) == expected
+}
