@@ -19,6 +19,42 @@ pub type Summary {
   pub readonly columns: List<Column>,
   center: List<F64>,  // Kept because each basket is compared with many summaries.
 }
+  claim identical(@center, @columns.map(column => mean(column, @count)))
+
+// One of the numbers in a summary. A claim about every Part covers them all.
+pub type Part = count | sum(column: Size) | squares(column: Size)
+
+pub spec fn Summary.amount(self, which: Part) -> Int {
+  match which {
+    :count => @count
+    :sum(at) => if at < @columns.size { @columns[at].sum } else { 0 }
+    :squares(at) => if at < @columns.size { @columns[at].squares } else { 0 }
+  }
+}
+
+// What one basket should add to that number.
+pub spec fn basket_amount(amounts: [Amount], which: Part) -> Int {
+  match which {
+    :count => 1
+    :sum(at) => if at < amounts.size { amounts[at] } else { 0 }
+    :squares(at) => if at < amounts.size { amounts[at] * amounts[at] } else { 0 }
+  }
+}
+
+// Whether two groups together are within the limit. For n amounts, n * squares - sum * sum is the
+// total of the squared differences over all n * (n - 1) / 2 pairs. A Width's units are thousandths.
+pub spec fn fit_together(a: Summary, b: Summary, limit: Width) -> Bool {
+  count = a.count + b.count
+  2_000_000 * joined_spread(a, b, a.columns.size) <= limit.units * limit.units * count * (count - 1)
+}
+
+// That total, over the first `columns` columns.
+pub spec fn joined_spread(a: Summary, b: Summary, columns: Int) -> Int {
+  if not (0 < columns <= a.columns.size and columns <= b.columns.size) { return 0 }
+  (x, y) = (a.columns[columns - 1], b.columns[columns - 1])
+  spread = (a.count + b.count) * (x.squares + y.squares) - (x.sum + y.sum) * (x.sum + y.sum)
+  joined_spread(a, b, columns - 1) + spread
+}
 
 pub fn Summary.new(count: Count, take columns: List<Column>) -> Summary {
   center = columns.map(column => mean(column, count))
@@ -26,6 +62,8 @@ pub fn Summary.new(count: Count, take columns: List<Column>) -> Summary {
 }
 
 pub fn Summary.of_basket(amounts: [Amount]) -> Summary {
+  claim every which: Part { result.amount(which) == basket_amount(amounts, which) }
+
   Summary(1, amounts.map(amount => Column { sum: amount, squares: i128(amount) * amount }))
 }
 
@@ -33,6 +71,10 @@ fn mean(column: Column, count: Count) -> F64 { F64(column.sum) / F64(count) }
 
 pub fn Summary.add(edit self, other: Summary) {
   require other.columns.size == @columns.size
+
+  claim every which: Part {
+    @amount(which) == (old self).amount(which) + other.amount(which)
+  }
 
   @count += other.count
   for at, column in other.columns {
@@ -63,11 +105,15 @@ pub fn Summary.distance(self, other: Summary) -> F64 {
 pub fn Summary.can_join(self, other: Summary, limit: Width) -> Bool {
   require other.columns.size == @columns.size
 
+  claim result == fit_together(self, other, limit)
+
   if @can_join_quickly(other, limit) is some(answer) { return answer }
 
   count = @count + other.count
   var spread = Integer.from_int(0)
   for at, column in @columns {
+    invariant spread.value() == joined_spread(self, other, at)
+
     sum = Integer.from_i128(column.sum + other.columns[at].sum)
     squares = Integer.from_i128(column.squares + other.columns[at].squares)
     spread = spread.add(squares.mul_int(count).sub(sum.mul(sum)))
@@ -81,9 +127,13 @@ pub fn Summary.can_join(self, other: Summary, limit: Width) -> Bool {
 fn Summary.can_join_quickly(self, other: Summary, limit: Width) -> Bool? {
   require other.columns.size == @columns.size
 
+  claim if result is some(answer) { answer == fit_together(self, other, limit) }
+
   count = i128(@count) + other.count
   var spread: i128 = 0
   for at, column in @columns {
+    invariant spread == joined_spread(self, other, at)
+
     sum = column.sum + other.columns[at].sum
     squares = column.squares + other.columns[at].squares
     term = try (try squares.checked_mul(count)).checked_sub(try sum.checked_mul(sum))
