@@ -2,7 +2,7 @@
 // first needed.
 import bytes { Bytes }
 import ./pager { Damage, Pager }
-import ./summary { Summary, Width }
+import ./summary { Part, Summary, Width }
 import ./tree { Tree }
 
 // Where a node is saved. The checksum is kept here and not in the page, so that a page that's stale
@@ -14,7 +14,11 @@ pub Link is Bytes
 // What an entry sums up. In a leaf the entry is a cluster, and has nothing below it.
 pub type Below = nothing | stored(Link) | loaded(Node)
 
-pub data Entry { summary: Summary, below: Below = :nothing }
+pub type Entry { pub readonly summary: Summary, pub readonly below: Below }
+  // A child that's still on its page is held to the same rule as it's read.
+  claim if @below is :loaded(child) {
+    every which: Part { @summary.amount(which) == held(child.entries, which) }
+  }
 
 // A leaf is at level 0. `saved` is none if the node has changed since the last save.
 pub data Node { level: Size, entries: List<Entry>, saved: Link? = none }
@@ -23,15 +27,37 @@ pub data Node { level: Size, entries: List<Entry>, saved: Link? = none }
 // than this many.
 pub data Limits { width: Width, leaves: Int }
 
+// What these entries hold together of one count, sum or sum of squares.
+pub spec fn held(entries: [Entry], which: Part) -> Int {
+  entries.sum(entry => entry.summary.amount(which))
+}
+
+pub fn Entry.of_cluster(take summary: Summary) -> Entry { Entry { summary, below: :nothing } }
+
+pub fn Entry.of_page(take summary: Summary, link: Link) -> Entry {
+  Entry { summary, below: :stored(link) }
+}
+
 pub fn Entry.of_node(take node: Node) -> Entry {
+  claim every which: Part {
+    result.summary.amount(which) == held((old node).entries, which)
+  }
+
   Entry { summary: total(node.entries), below: :loaded(node) }
 }
 
 fn total(entries: [Entry]) -> Summary {
   require entries.size > 0
 
+  claim every which: Part { result.amount(which) == held(entries, which) }
+
   var sum = entries[0].summary
-  for entry in entries[1..] { sum.add(entry.summary) }
+  for at in 1..entries.size {
+    invariant every which: Part { sum.amount(which) == held(entries[..at], which) }
+
+    sum.add(entries[at].summary)
+  }
+
   sum
 }
 
@@ -43,11 +69,16 @@ fn nearest(entries: [Entry], to: Summary) -> Size {
 // Joins the cluster to the nearest of a leaf's, if the width limit allows. Otherwise it becomes one
 // more, if there's room. Returns false if it did neither.
 fn place(edit clusters: List<Entry>, cluster: Summary, width: Width, has_room: Bool) -> Bool {
+  claim every which: Part {
+    held(clusters, which)
+      == held(old clusters, which) + if result { cluster.amount(which) } else { 0 }
+  }
+
   at = nearest(clusters, cluster)
   if clusters[at].summary.can_join(cluster, width) {
-    clusters[at].summary.add(cluster)
+    clusters[at].join(cluster)
   } else if has_room {
-    clusters.push(Entry { summary: cluster })
+    clusters.push(Entry.of_cluster(cluster))
   } else {
     return false
   }
@@ -55,10 +86,21 @@ fn place(edit clusters: List<Entry>, cluster: Summary, width: Width, has_room: B
   true
 }
 
+fn Entry.join(edit self, cluster: Summary) {
+  require @below is :nothing
+
+  @summary.add(cluster)
+}
+
 // Sends a cluster down to the nearest leaf. Returns false, with nothing added, if it would need a
 // leaf that the limits don't allow. The node may be left with one entry too many, for its parent to
 // split.
 pub fn Node.insert(edit self, cluster: Summary, limits: Limits, edit pager: Pager) -> Bool {
+  claim every which: Part {
+    held(@entries, which)
+      == held(old @entries, which) + if succeeds and result { cluster.amount(which) } else { 0 }
+  }
+
   if @level == 0 {
     has_room = @entries.size < pager.layout.capacity() or pager.leaves < limits.leaves
     if not place(edit @entries, cluster, limits.width, has_room) { return false }
@@ -79,6 +121,11 @@ fn Entry.insert(
   limits: Limits,
   edit pager: Pager,
 ) -> Bool {
+  claim every which: Part {
+    @summary.amount(which)
+      == (old @summary).amount(which) + if succeeds and result { cluster.amount(which) } else { 0 }
+  }
+
   @load(level, edit pager)
   :loaded(child) = edit @below else panic("it was just loaded")
   if not child.insert(cluster, limits, edit pager) { return false }
@@ -88,6 +135,11 @@ fn Entry.insert(
 
 // Hangs a whole leaf from the nearest branch. As with `insert`, the node may be left overfull.
 pub fn Node.graft(edit self, take leaf: Entry, edit pager: Pager) {
+  claim every which: Part {
+    held(@entries, which)
+      == held(old @entries, which) + if succeeds { (old leaf).summary.amount(which) } else { 0 }
+  }
+
   if @level == 1 {
     @entries.push(leaf)
   } else {
@@ -100,6 +152,11 @@ pub fn Node.graft(edit self, take leaf: Entry, edit pager: Pager) {
 }
 
 fn Entry.graft(edit self, take leaf: Entry, level: Size, edit pager: Pager) {
+  claim every which: Part {
+    @summary.amount(which)
+      == (old @summary).amount(which) + if succeeds { (old leaf).summary.amount(which) } else { 0 }
+  }
+
   @load(level, edit pager)
   :loaded(child) = edit @below else panic("it was just loaded")
   added = leaf.summary
@@ -113,6 +170,15 @@ fn Entry.graft(edit self, take leaf: Entry, level: Size, edit pager: Pager) {
 //
 // Returns false if this node is a leaf that has to be moved whole.
 pub fn Node.move_last(edit self, edit into: Tree, limits: Limits, edit pager: Pager) -> Bool {
+  claim every which: Part {
+    held(@entries, which) + into.amount(which)
+      == held(old @entries, which) + (old into).amount(which)
+  }
+
+  claim if fails or not result {
+    every which: Part { into.amount(which) == (old into).amount(which) }
+  }
+
   last = @entries.size - 1
   if @level == 0 {
     if not into.insert(@entries[last].summary, limits, edit pager) { return false }
@@ -124,7 +190,10 @@ pub fn Node.move_last(edit self, edit into: Tree, limits: Limits, edit pager: Pa
         @entries.truncate(last)
         pager.note_emptied(@level - 1)
       }
-      :refused => into.graft(@entries.remove(last), edit pager)
+      :refused => {
+        into.graft(@entries[last], edit pager)
+        @entries.truncate(last)
+      }
     }
   }
 
@@ -134,6 +203,7 @@ pub fn Node.move_last(edit self, edit into: Tree, limits: Limits, edit pager: Pa
 
 type Move = moved | emptied | refused
 
+// After `:emptied`, the entry is stale, and its node has to drop it.
 fn Entry.move_last(
   edit self,
   edit into: Tree,
@@ -141,16 +211,31 @@ fn Entry.move_last(
   limits: Limits,
   edit pager: Pager,
 ) -> Move {
+  claim every which: Part {
+    into.amount(which) + (if succeeds and result is :emptied { 0 } else { @summary.amount(which) })
+      == (old into).amount(which) + (old @summary).amount(which)
+  }
+
+  claim if fails or result is :refused {
+    every which: Part { into.amount(which) == (old into).amount(which) }
+  }
+
   @load(level, edit pager)
   :loaded(child) = edit @below else panic("it was just loaded")
   if not child.move_last(edit into, limits, edit pager) { return :refused }
-  if child.entries.is_empty() { return :emptied }
+  if child.entries.is_empty() {
+    @below = :nothing
+    return :emptied
+  }
+
   @summary = total(child.entries)
   :moved
 }
 
 // Replaces an entry by two, if its child has outgrown a page.
 pub fn split_if_overfull(edit entries: List<Entry>, at: Size, edit pager: Pager) {
+  claim every which: Part { held(entries, which) == held(old entries, which) }
+
   :loaded(seen) = entries[at].below else return
   if seen.entries.size <= pager.layout.capacity() { return }
 
@@ -166,6 +251,10 @@ pub fn split_if_overfull(edit entries: List<Entry>, at: Size, edit pager: Pager)
 // Picks two entries that are far apart, and gives each the entries that are nearer to it, as far as
 // `min_fill` allows.
 fn divide(take entries: List<Entry>, min_fill: Int) -> (List<Entry>, List<Entry>) {
+  claim every which: Part {
+    held(result.0, which) + held(result.1, which) == held(old entries, which)
+  }
+
   one = farthest(entries, entries[0].summary)
   other = farthest(entries, one)
   var first = entries
@@ -183,12 +272,18 @@ fn farthest(entries: [Entry], from: Summary) -> Summary {
 
 // Brings the child, which is at this level, into memory.
 fn Entry.load(edit self, level: Size, edit pager: Pager) {
+  claim identical(@summary, old @summary)
+
   :stored(link) = @below else return
   @below = :loaded(read_child(@summary, link, level, pager))
   pager.note_cached()
 }
 
 fn read_child(summary: Summary, link: Link, level: Size, pager: Pager) -> Node {
+  claim if succeeds {
+    every which: Part { held(result.entries, which) == summary.amount(which) }
+  }
+
   child = pager.read(link)
   if child.level != level or not total(child.entries).has_same_totals(summary) {
     fail Damage.bad_page(link.page)
@@ -214,6 +309,8 @@ pub fn Node.walk(self, lowest: Size, pager: Pager, visit: fn(Node)) {
 
 // Writes the nodes that have changed, children first.
 pub fn Node.save(edit self, edit pager: Pager) -> Link {
+  claim every which: Part { held(@entries, which) == held(old @entries, which) }
+
   if @saved is some(link) { return link }
 
   for edit entry in @entries { entry.save(edit pager) }
@@ -223,6 +320,8 @@ pub fn Node.save(edit self, edit pager: Pager) -> Link {
 }
 
 fn Entry.save(edit self, edit pager: Pager) {
+  claim identical(@summary, old @summary)
+
   if edit @below is :loaded(child) { _ = child.save(edit pager) }
 }
 

@@ -6,7 +6,7 @@
 //
 // Numbers are little-endian, and only sums have a sign. A leaf has zeros in place of a child.
 import ./layout { Layout, column_bytes, entry_bytes, entry_head_bytes, page_head_bytes }
-import ./node { Below, Entry, Link, Node }
+import ./node { Entry, Link, Node }
 import ./summary { Column, Count, Summary }
 
 // The node's children have to be saved already.
@@ -68,8 +68,8 @@ fn decode_entry(bytes: [u8], level: Int) -> Entry? {
   columns = bytes[entry_head_bytes..].chunks(column_bytes).map(chunk => decode_column(chunk))
   if not columns.all(column => is_possible(column, count)) { return none }
 
-  below: Below = if level == 0 { :nothing } else { :stored(link) }
-  Entry { summary: Summary(count, columns), below }
+  summary = Summary(count, columns)
+  if level == 0 { Entry.of_cluster(summary) } else { Entry.of_page(summary, link) }
 }
 
 fn decode_column(bytes: [u8]) -> Column {

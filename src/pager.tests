@@ -6,7 +6,7 @@ import ./summary { Amount, Summary }
 with Fs, Disk, FileInfo, FileControl = FakeDisk.new()
 
 fn leaf(amount: Amount) -> Node {
-  Node { level: 0, entries: [Entry { summary: Summary.of_basket([amount, 0]) }] }
+  Node { level: 0, entries: [Entry.of_cluster(Summary.of_basket([amount, 0]))] }
 }
 
 test "a node reads back, unless any byte of its page has changed" {

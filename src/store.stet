@@ -11,7 +11,7 @@ import ./layout { Layout, block_bytes }
 import ./locks
 import ./node { Limits }
 import ./pager { Damage, Pager }
-import ./summary { Amount, Summary, Width, max_count }
+import ./summary { Amount, Part, Summary, Width, basket_amount, max_count }
 import ./tree { Tree, Usage }
 import ./widening
 
@@ -35,6 +35,9 @@ pub type Store {
   cache_bytes: Size,
   is_saved: Bool = true,
 }
+
+// What the store's clusters hold together of one count, sum or sum of squares.
+pub spec fn Store.amount(self, which: Part) -> Int { @tree.amount(which) + @old_tree.amount(which) }
 
 // Makes an empty store. It fails if the name is taken.
 pub fn create(path: Path, layout: Layout, width: Width) {
@@ -113,11 +116,21 @@ fn load(take file: io.File, saved: Header, cache_bytes: Size) -> Store {
 pub fn Store.absorb(edit self, amounts: [Amount], progress: Progress) {
   require amounts.size == @pager.layout.columns
 
+  // The basket is counted once, and nothing else is gained or lost, however many rebuilds it takes.
+  claim every which: Part {
+    @amount(which)
+      == (old self).amount(which) + if succeeds { basket_amount(amounts, which) } else { 0 }
+  }
+
+  claim if succeeds { @progress == progress } else { @progress == old @progress }
+
   if @baskets >= max_count { fail TooManyBaskets {} }
 
   // This ends because each rebuild raises the width, and in the end any cluster can be joined.
   basket = Summary.of_basket(amounts)
   loop {
+    invariant every which: Part { @amount(which) == (old self).amount(which) }
+
     @finish_rebuild()
     @prepare_step()
     limits = Limits { width: @width, leaves: @pager.layout.leaves_for_baskets() }
@@ -134,13 +147,19 @@ pub fn Store.is_rebuilding(self) -> Bool { not @old_tree.is_empty() }
 fn Store.start_rebuild(edit self) {
   require not @is_rebuilding()
 
+  claim every which: Part { @amount(which) == (old self).amount(which) }
+
   @width = widening.next_width(@tree, @width, @pager)
   @old_tree = replace(edit @tree, Tree.empty())
   @rebuilds += 1
 }
 
 fn Store.finish_rebuild(edit self) {
+  claim every which: Part { @amount(which) == (old self).amount(which) }
+
   while @is_rebuilding() {
+    invariant every which: Part { @amount(which) == (old self).amount(which) }
+
     @prepare_step()
     @old_tree.move_last(edit @tree, @width, edit @pager)
   }
@@ -154,6 +173,8 @@ pub fn Store.advance(edit self, progress: Progress) {
 
 // Saves if one more step might not fit in the free pages, or if the cache is full.
 fn Store.prepare_step(edit self) {
+  claim every which: Part { @amount(which) == (old self).amount(which) }
+
   is_cache_full = @pager.cached * @pager.layout.page_bytes > @cache_bytes
   if is_cache_full or not @pager.has_room_for_step() { @save() }
   if is_cache_full {
@@ -167,6 +188,8 @@ fn Store.prepare_step(edit self) {
 
 // Makes all the changes so far durable. After it fails, the store has to be opened again.
 pub fn Store.save(edit self) {
+  claim every which: Part { @amount(which) == (old self).amount(which) }
+
   if @is_saved { return }
 
   saved = Header {

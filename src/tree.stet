@@ -1,10 +1,12 @@
 // A whole tree of clusters. Its root is always in memory, and is never a leaf.
-import ./node { Entry, Limits, Link, Node, split_if_overfull }
+import ./node { Entry, Limits, Link, Node, held, split_if_overfull }
 import ./pager { Damage, Pager }
-import ./summary { Summary, Width }
+import ./summary { Part, Summary, Width }
 
 // An empty tree's root has no entries, and takes no page.
 pub type Tree { pub readonly root: Node }
+
+pub spec fn Tree.amount(self, which: Part) -> Int { held(@root.entries, which) }
 
 pub fn Tree.empty() -> Tree { Tree { root: Node { level: 1, entries: [] } } }
 
@@ -20,9 +22,14 @@ pub fn Tree.is_empty(self) -> Bool { @root.entries.is_empty() }
 // Adds a basket, or a cluster from another tree. Returns false, with nothing added, if it would
 // need a leaf that the limits don't allow.
 pub fn Tree.insert(edit self, cluster: Summary, limits: Limits, edit pager: Pager) -> Bool {
+  claim every which: Part {
+    @amount(which)
+      == (old self).amount(which) + if succeeds and result { cluster.amount(which) } else { 0 }
+  }
+
   if @is_empty() {
     if pager.leaves >= limits.leaves { return false }
-    leaf = Entry.of_node(Node { level: 0, entries: [Entry { summary: cluster }] })
+    leaf = Entry.of_node(Node { level: 0, entries: [Entry.of_cluster(cluster)] })
     pager.note_new(0)
     @plant(leaf, edit pager)
     return true
@@ -35,6 +42,11 @@ pub fn Tree.insert(edit self, cluster: Summary, limits: Limits, edit pager: Page
 
 // Adds a whole leaf from another tree.
 pub fn Tree.graft(edit self, take leaf: Entry, edit pager: Pager) {
+  claim every which: Part {
+    @amount(which)
+      == (old self).amount(which) + if succeeds { (old leaf).summary.amount(which) } else { 0 }
+  }
+
   if @is_empty() { return @plant(leaf, edit pager) }
 
   @root.graft(leaf, edit pager)
@@ -44,6 +56,10 @@ pub fn Tree.graft(edit self, take leaf: Entry, edit pager: Pager) {
 // One step of a rebuild. It moves at least one cluster, and stays within the layout's leaves.
 pub fn Tree.move_last(edit self, edit into: Tree, width: Width, edit pager: Pager) {
   require not @is_empty()
+
+  claim every which: Part {
+    @amount(which) + into.amount(which) == (old self).amount(which) + (old into).amount(which)
+  }
 
   _ = @root.move_last(edit into, Limits { width, leaves: pager.layout.max_leaves }, edit pager)
 }
@@ -55,6 +71,8 @@ fn Tree.plant(edit self, take leaf: Entry, edit pager: Pager) {
 }
 
 fn Tree.grow_if_overfull(edit self, edit pager: Pager) {
+  claim every which: Part { @amount(which) == (old self).amount(which) }
+
   if @root.entries.size <= pager.layout.capacity() { return }
 
   level = @root.level + 1
@@ -88,10 +106,14 @@ pub fn Tree.add_usage(self, edit usage: Usage, pager: Pager) {
 
 // Writes what has changed, and returns the root's link.
 pub fn Tree.save(edit self, edit pager: Pager) -> Link? {
+  claim every which: Part { @amount(which) == (old self).amount(which) }
+
   if @is_empty() { none } else { @root.save(edit pager) }
 }
 
 // Drops all that's saved from memory, apart from the root.
 pub fn Tree.unload(edit self) {
+  claim every which: Part { @amount(which) == (old self).amount(which) }
+
   for edit entry in @root.entries { entry.unload() }
 }

@@ -105,8 +105,8 @@ test "a full tree refuses a new cluster, and still lets a basket join one" {
 
 test "a page that doesn't add up to its parent's entry is damage" {
   var pager = tiny_pager(20)
-  leaf = pager.write(Node { level: 0, entries: [Entry { summary: Summary.of_basket([1, 2]) }] })
-  entry = Entry { summary: Summary.of_basket([1, 3]), below: :stored(leaf) }
+  leaf = pager.write(Node { level: 0, entries: [Entry.of_cluster(Summary.of_basket([1, 2]))] })
+  entry = Entry.of_page(Summary.of_basket([1, 3]), leaf)
   var tree = Tree.open(pager.write(Node { level: 1, entries: [entry] }), pager)
   expect tree.clusters(pager) fails :bad_page(0)
   expect tree.add([0, 0], 0, edit pager) fails :bad_page(0)
