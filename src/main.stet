@@ -4,9 +4,23 @@ import io
 import settings
 import ./feed
 import ./layout { Allowance, Columns, SparePercent }
+import ./locks
+import ./pager
 import ./report
 import ./store
 import ./summary { Width }
+
+// Nothing else can write to a file, so nothing else can make a store grow.
+claim never uses files except [
+  files.read,
+  io.open_to_write,
+  io.File.sync,
+  locks.try_lock,
+  store.create,
+  store.write_header,
+  pager.Pager.write,
+  pager.Pager.trim,
+]
 
 // Groups similar shopping baskets into clusters, in a file of a fixed size.
 type Command =

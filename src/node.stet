@@ -2,7 +2,7 @@
 // first needed.
 import bytes { Bytes }
 import ./pager { Damage, Pager }
-import ./summary { Part, Summary, Width }
+import ./summary { Part, Summary, Width, fit_together }
 import ./tree { Tree }
 
 // Where a node is saved. The checksum is kept here and not in the page, so that a page that's stale
@@ -63,6 +63,11 @@ fn total(entries: [Entry]) -> Summary {
 
 // The position of the entry whose center is nearest. The first wins a tie.
 fn nearest(entries: [Entry], to: Summary) -> Size {
+  claim result < entries.size
+  claim every entry in entries {
+    not (entry.summary.distance(to) < entries[result].summary.distance(to))
+  }
+
   entries.find_min_by(entry => entry.summary.distance(to)) else panic("no node is empty")
 }
 
@@ -72,6 +77,24 @@ fn place(edit clusters: List<Entry>, cluster: Summary, width: Width, has_room: B
   claim every which: Part {
     held(clusters, which)
       == held(old clusters, which) + if result { cluster.amount(which) } else { 0 }
+  }
+
+  spec chosen = nearest(old clusters, cluster)
+  spec joins = fit_together((old clusters)[chosen].summary, cluster, width)
+  claim result == (joins or has_room)
+  claim if joins {
+    clusters.size == (old clusters).size
+      and every at, entry in clusters { at == chosen or identical(entry, (old clusters)[at]) }
+  } else if has_room {
+    identical(clusters, old clusters + [Entry.of_cluster(cluster)])
+  } else {
+    identical(clusters, old clusters)
+  }
+
+  // No cluster is left too wide.
+  claim if (old clusters).all(entry => entry.summary.is_within(width))
+      and cluster.is_within(width) {
+    clusters.all(entry => entry.summary.is_within(width))
   }
 
   at = nearest(clusters, cluster)

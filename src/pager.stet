@@ -4,7 +4,7 @@
 // becomes free once the next save is safely on the disk.
 import crc
 import io
-import ./layout { Layout }
+import ./layout { Layout, first_page_at }
 import ./node { Link, Node }
 import ./page
 
@@ -30,6 +30,9 @@ pub type Pager {
   free: List<u32> = [],           // the other free pages
   released: List<u32> = [],       // free after the next save
 }
+  claim @end <= @layout.page_count()
+  claim every number in @free { number < @end }
+  claim every number in @released { number < @end }
 
 pub fn Pager.new(take file: io.File, layout: Layout) -> Pager { Pager { file, layout } }
 
@@ -46,6 +49,7 @@ pub fn Pager.set_used(edit self, pages: [u32], leaves: Size) {
   @end = end
   @leaves = leaves
   @free = []
+  @released = []
   for number in 0..end {
     if not used.has(u32(number)) { @free.push(u32(number)) }
   }
@@ -65,6 +69,10 @@ pub fn Pager.read(self, link: Link) -> Node {
 
 // Writes a changed node to a free page.
 pub fn Pager.write(edit self, node: Node) -> Link {
+  claim before io.File.write_at(_, at, data) {
+    first_page_at <= at and at + data.size <= old @layout.allowance
+  }
+
   number = @allocate()
   bytes = page.encode(node, @layout)
   @file.write_at(@layout.offset(number), bytes)
@@ -92,6 +100,7 @@ pub fn Pager.note_new(edit self, level: Size) {
 // Takes a node's `saved` field, and clears it.
 pub fn Pager.note_changed(edit self, edit saved: Link?) {
   link = saved.take() else return
+  if link.page >= @end { panic("a saved node is on a used page") }
   @released.push(link.page)
   @changed += 1
 }

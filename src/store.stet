@@ -81,6 +81,8 @@ fn read_header(file: io.File) -> (Header, HeaderCopy) {
 }
 
 fn write_header(file: io.File, saved: Header, first: HeaderCopy) {
+  claim before io.File.write_at(_, at, data) { at + data.size <= layout.first_page_at }
+
   block = header.encode(saved)
   locks.set_header_lock(file, :exclusive)
   file.write_at(first * block_bytes, block)

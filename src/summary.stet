@@ -41,14 +41,20 @@ pub spec fn basket_amount(amounts: [Amount], which: Part) -> Int {
   }
 }
 
-// Whether two groups together are within the limit. For n amounts, n * squares - sum * sum is the
+// Whether the group is within the limit. For n amounts, n * squares - sum * sum is the
 // total of the squared differences over all n * (n - 1) / 2 pairs. A Width's units are thousandths.
+pub spec fn Summary.is_within(self, limit: Width) -> Bool {
+  spread = @columns.sum(column => @count * column.squares - column.sum * column.sum)
+  2_000_000 * spread <= limit.units * limit.units * @count * (@count - 1)
+}
+
+// Whether the two groups would be, once they were added up.
 pub spec fn fit_together(a: Summary, b: Summary, limit: Width) -> Bool {
   count = a.count + b.count
   2_000_000 * joined_spread(a, b, a.columns.size) <= limit.units * limit.units * count * (count - 1)
 }
 
-// That total, over the first `columns` columns.
+// Their total of squared differences, over the first `columns` columns.
 pub spec fn joined_spread(a: Summary, b: Summary, columns: Int) -> Int {
   if not (0 < columns <= a.columns.size and columns <= b.columns.size) { return 0 }
   (x, y) = (a.columns[columns - 1], b.columns[columns - 1])
@@ -76,11 +82,19 @@ pub fn Summary.add(edit self, other: Summary) {
     @amount(which) == (old self).amount(which) + other.amount(which)
   }
 
+  claim every limit: Width { @is_within(limit) == fit_together(old self, other, limit) }
+
+  spec before = self
   @count += other.count
   for at, column in other.columns {
     @columns[at].sum += column.sum
     @columns[at].squares += column.squares
     @center[at] = mean(@columns[at], @count)
+  }
+
+  prove every n in 0..=@columns.size {
+    @columns[..n].sum(column => @count * column.squares - column.sum * column.sum)
+      == joined_spread(before, other, n)
   }
 }
 
