@@ -165,9 +165,16 @@ pub fn Summary.joined_width(self, other: Summary) -> F64 {
   (2.0 * (@scatter() + other.scatter() + between) / (count - 1.0)).sqrt()
 }
 
-// The sum of the baskets' squared distances from the center. Rounding could take it below zero.
+// The sum of the baskets' squared distances from the center. It's first measured exactly from a
+// whole number beside the center, since floats would lose a small scatter among large squares.
 fn Summary.scatter(self) -> F64 {
   var total = 0.0
-  for at, column in @columns { total += F64(column.squares) - F64(column.sum) * @center[at] }
-  max(total, 0.0)
+  for at, column in @columns {
+    origin = i128(@center[at].to_int() else panic("a center is among the amounts"))
+    offset = column.sum - origin * @count
+    total += F64(column.squares - origin * (column.sum + offset))
+      - F64(offset).powi(2) / F64(@count)
+  }
+
+  max(total, 0.0)  // Rounding could take it just below zero.
 }

@@ -60,3 +60,10 @@ test "the test is exact for numbers that overflow 128 bits" {
   expect low.can_join(high, 3_037_000_499.269) and not low.can_join(high, 3_037_000_499.268)
   expect high.can_join(high, 0)
 }
+
+test "the rough width is as good for large amounts as for small ones" {
+  base: Amount = each(0, 2_000_000_001, -1_999_999_873)
+  cluster = summarize([base], [[base + 1], [base + 2]])
+  width = cluster.joined_width(Summary.of_basket([base + 3]))
+  expect (width - (20.0 / 6.0).sqrt()).abs() < 0.001
+}
