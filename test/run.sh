@@ -62,3 +62,14 @@ printf '4\n' >&3
 exec 3>&-
 wait $writer
 "$PROGRAM" status quiet | grep -qx 'baskets: 2'
+
+# A `show` whose output nobody is reading doesn't hold up a writer.
+"$PROGRAM" create roomy --columns 3 --size 16M
+head -n 30000 baskets.csv | "$PROGRAM" absorb roomy > /dev/null
+"$PROGRAM" show roomy > pipe &
+reader=$!
+exec 3< pipe
+read -r _ <&3
+head -n 30001 baskets.csv | timeout 60 "$PROGRAM" absorb roomy > /dev/null
+cat <&3 > /dev/null
+wait $reader
