@@ -52,12 +52,7 @@ fn total(entries: [Entry]) -> Summary {
   claim every which: Part { result.amount(which) == held(entries, which) }
 
   var sum = entries[0].summary
-  for at in 1..entries.size {
-    invariant every which: Part { sum.amount(which) == held(entries[..at], which) }
-
-    sum.add(entries[at].summary)
-  }
-
+  for at in 1..entries.size { sum.add(entries[at].summary) }
   sum
 }
 

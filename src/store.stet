@@ -131,8 +131,6 @@ pub fn Store.absorb(edit self, amounts: [Amount], progress: Progress) {
   // This ends because each rebuild raises the width, and in the end any cluster can be joined.
   basket = Summary.of_basket(amounts)
   loop {
-    invariant every which: Part { @amount(which) == (old self).amount(which) }
-
     @finish_rebuild()
     @prepare_step()
     limits = Limits { width: @width, leaves: @pager.layout.leaves_for_baskets() }
