@@ -23,3 +23,19 @@
 4. The file is never larger than its allowance, even during an interrupted rebuild.
 5. A full store never turns a basket away. It widens its clusters and goes on.
 6. A damaged file is reported, and never shown as clusters.
+
+## Other rules
+- A tie for the nearest center goes to the entry that comes first in its node.
+- The clusters depend only on the store's options and the baskets' order, and not on when it was
+  saved or killed.
+- A rebuild raises the width limit by at least a thirty-second, and aims for the width at which half
+  of the clusters could join a neighbor. The limit never falls.
+- A basket is saved about a second after it's read, or once a rebuild that's under way has ended. If
+  an input can't be given again, a kill or Ctrl-C loses what wasn't saved.
+- When a run stops at a bad line, all the lines before it are saved. A skipped line is never read
+  again.
+- A second `absorb` on a store is refused while the first is running. `show` and `status` see the
+  latest save, even one from the middle of a rebuild, and the next save waits while they read.
+- The file begins at 8 KiB and grows toward its allowance. K, M, G and T are powers of 1,024.
+- The format holds up to 65,535 columns, 2^48 baskets and 16 TiB. More is refused.
+- Centers are rounded to three places, with a tie going to the even digit.
