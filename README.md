@@ -57,7 +57,8 @@ that found no free page would stop the program, and leave the last save as it wa
 
 ## What's only tested
 - Reading baskets, printing clusters, and writing pages and reading them back.
-- Distances, which are 64-bit floats, and the way down the tree to a leaf.
+- Distances, which are 64-bit floats, the way down the tree to a leaf, and that the leaf is given
+  the store's current width limit.
 - That a rebuild always has enough free pages, and ends with room for the basket.
 - Resuming. A simulated run is stopped at each of its writes, by a kill, a power cut or a disk
   error, and has to end with the very same clusters. The built program is killed too.
