@@ -27,6 +27,16 @@ test "a basket joins the nearest cluster, if the width still holds" {
   expect clusters_of([0, 10, 5], 5) == [(1, 10), (2, 5)]  // The older cluster wins a tie.
 }
 
+test "the first cluster wins a tie between centers that no float holds" {
+  // The centers are 17/3 and then 7/3, and the last basket is 5/3 from both.
+  expect clusters_of([5, 7, 2, 5, 2, 3, 4], 3) == [(3, 7), (4, 21)]
+
+  // The same anywhere on the line, and in a mirror.
+  (shift, sign) = (each(0, -4, 1000, 1 << 30, 2147483640), each(1, -1))
+  amounts = [5, 7, 2, 5, 2, 3, 4].map(amount => i32(sign * (shift + amount)))
+  expect clusters_of(amounts, 3) == [(3, sign * (3 * shift + 7)), (4, sign * (4 * shift + 21))]
+}
+
 test "a basket that's too far from the nearest cluster doesn't join another" {
   // The nine at 0 could take in 6 and stay under 3 wide, but 10 is nearer.
   expect clusters_of([0, 0, 0, 0, 0, 0, 0, 0, 0, 10, 6], 3) == [(1, 6), (1, 10), (9, 0)]
