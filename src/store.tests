@@ -1,5 +1,7 @@
+import random
 import system { FakeDisk }
 import ./helpers { scattered, tiny_layout, totals_of_baskets, totals_of_clusters }
+import ./model { Group }
 
 with Fs, Disk, FileInfo, FileControl = FakeDisk.new()
 
@@ -77,20 +79,12 @@ test "the basket after the largest count is refused" {
   expect store.absorb([1, 2], Progress {}) fails TooManyBaskets {}
 }
 
-// Whether the root mean square distance between two of its baskets is within the limit.
-fn is_within(cluster: Summary, width: Width) -> Bool {
-  count = i128(cluster.count)
-  var spread: i128 = 0
-  for column in cluster.columns { spread += count * column.squares - column.sum * column.sum }
-  2_000_000 * spread <= i128(width.units) * width.units * count * (count - 1)
-}
-
 // The saved store has just the baskets that it says it has read, and keeps to its limits.
 fn expect_sound(baskets: [[Amount; 2]]) {
   store = open_to_read("store")
   clusters = store.clusters()
   expect totals_of_clusters(clusters) == totals_of_baskets(baskets[..store.progress.lines])
-  expect clusters.all(cluster => is_within(cluster, store.width))
+  expect clusters.all(cluster => model.of_summary(cluster).is_within(store.width))
   expect Fs.files["store"].size <= store.pager.layout.allowance
 }
 
@@ -167,6 +161,90 @@ test "groups that are far apart stay apart" {
   }
 
   expect sizes == [500; 4] and open_to_read("store").rebuilds > 0
+}
+
+fn Store.groups(self) -> List<Group> { model.clusters(@tree.root, @pager) }
+
+// Does what `absorb` should, a step at a time, and compares each step with the model.
+fn Store.absorb_by_the_model(edit self, amounts: [Amount]) {
+  loop {
+    @prepare_step()
+    leaves = @pager.layout.leaves_for_baskets()
+    expected = model.after_adding(@tree.root, model.of_basket(amounts), @width, leaves, @pager)
+    is_added =
+      @tree.insert(Summary.of_basket(amounts), Limits { width: @width, leaves }, edit @pager)
+    expect is_added == (expected is not none)
+    if expected is some(groups) {
+      expect @groups().sorted() == groups
+      return
+    }
+
+    @width = widening.next_width(@tree, @width, @pager)
+    @old_tree = replace(edit @tree, Tree.empty())
+    @rebuilds += 1
+    while @is_rebuilding() { @move_by_the_model() }
+  }
+}
+
+// The old tree's last cluster is added as a basket would be. With no room, its leaf moves whole.
+fn Store.move_by_the_model(edit self) {
+  @prepare_step()
+  leaf = model.last_leaf(@old_tree.root, @pager)
+  leaves = @pager.layout.max_leaves
+  expected = model.after_adding(@tree.root, leaf[leaf.size - 1], @width, leaves, @pager)
+    else (@groups() + leaf).sorted()
+  @old_tree.move_last(edit @tree, @width, edit @pager)
+  expect @groups().sorted() == expected
+}
+
+// Baskets from a few values often tie, and floats are at their coarsest near the largest amounts.
+table Spread   | columns: Int | values: Int | lowest: Int {
+  on_a_line    | 1            | 200         | -100
+  few_values   | 4            | 4           | 0
+  few_and_huge | 3            | 7           | 2147483641
+  many_values  | 5            | 100_000     | -50_000
+}
+
+test "each basket, and each cluster that a rebuild moves, goes where the model says" (seed: u8) {
+  set_time_limit(120s)
+  spread = each(Spread.all)
+  planned = tiny_layout(if seed % 2 == 0 { 40 } else { 26 }, spread.columns)
+  create("store", planned, 0)
+  create("twin", planned, 0)
+  var store = open_to_write("store", Int(seed % 3) * 1000), twin = open_to_write("twin")
+  var rng = random.new(seed), since_rebuilt = 0, tallest = 0
+  while since_rebuilt < 60 {
+    amounts = List.filled_by(spread.columns, _ => i32(spread.lowest + rng.below(spread.values)))
+    store.absorb(amounts, Progress {})
+    twin.absorb_by_the_model(amounts)
+    expect (store.width, store.rebuilds) == (twin.width, twin.rebuilds)
+    expect store.groups() == twin.groups()
+    if store.rebuilds > 0 { since_rebuilt += 1 }
+    tallest = max(tallest, store.tree.root.level)
+  }
+
+  expect tallest >= 2
+}
+
+test "a rebuild joins the clusters that the new limit allows" {
+  // One leaf of pairs that are 3 apart, with 1,000 from one pair to the next.
+  create("store", layout.plan(1 << 20, 2, 25) else panic("a megabyte is enough"), 0)
+  var store = open_to_write("store")
+  for at in 0..40 {
+    store.absorb([i32(at / 2 * 1000), i32(at % 2 * 3)], Progress {})
+  }
+
+  expect store.clusters().size == 40 and store.rebuilds == 0
+
+  store.start_rebuild()
+  store.finish_rebuild()
+  expect store.width == 3 and store.clusters().map(cluster => cluster.count) == List.filled(20, 2)
+
+  // A basket is held to the new limit, no less and no more.
+  store.absorb([0, 5], Progress {})
+  expect store.clusters().size == 21
+  store.absorb([19_000, 4], Progress {})
+  expect store.clusters().size == 21
 }
 
 // Enough baskets to rebuild a small tree twice, and what they come to if nothing goes wrong.
