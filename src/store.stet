@@ -147,7 +147,7 @@ pub fn Store.is_rebuilding(self) -> Bool { not @old_tree.is_empty() }
 fn Store.start_rebuild(edit self) {
   require not @is_rebuilding()
 
-  claim if succeeds { @width > old @width }
+  claim if succeeds { 32 * @width.units > 33 * (old @width).units }
   claim every which: Part { @amount(which) == (old self).amount(which) }
 
   @width = widening.next_width(@tree, @width, @pager)

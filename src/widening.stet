@@ -5,9 +5,10 @@ import ./pager { Pager }
 import ./summary { Width }
 import ./tree { Tree }
 
-// Aims for a width at which half of the clusters could join a neighbor in their leaf.
+// Aims for a width at which half of the clusters could join a neighbor in their leaf. That's the
+// median over the leaves of each one's median.
 pub fn next_width(tree: Tree, width: Width, pager: Pager) -> Width {
-  claim if succeeds { result > width }
+  claim if succeeds { 32 * result.units > 33 * width.units }
 
   var medians = List<F64>()
   tree.each_leaf(pager, leaf => if leaf.size > 1 { medians.push(median(narrowest_joins(leaf))) })
@@ -43,3 +44,4 @@ fn median(values: [F64]) -> F64 {
 expect raised(0, 0.0) == 0.001
 expect raised(32, 7.5) == 33.001
 expect raised(2, 7.5) == 7.5
+expect raised(0, 1.4142) == 1.415  // Rounding down would let none of them join.

@@ -1,0 +1,64 @@
+import system { FakeDisk }
+import ./helpers { scattered, tiny_pager }
+import ./model { Group }
+import ./node { Limits, Node }
+import ./summary { Amount, Summary }
+
+with Fs, Disk, FileInfo, FileControl = FakeDisk.new()
+
+// The next width for a tree with these leaves of single baskets along a line.
+fn width_after(leaves: [List<Amount>], width: Width = 0) -> Width {
+  var pager = tiny_pager(100), tree = Tree.empty()
+  for leaf in leaves {
+    entries = leaf.map(amount => Entry.of_cluster(Summary.of_basket([amount, 0])))
+    pager.note_new(0)
+    tree.graft(Entry.of_node(Node { level: 0, entries }), edit pager)
+  }
+
+  next_width(tree, width, pager)
+}
+
+test "the new width lets half of a leaf's clusters join a neighbor" {
+  expect width_after([[0, 8, 100, 300]]) == 8  // They need 8, 8, 92 and 200.
+  expect width_after([[300, 0, 100]]) == 100   // They need 200, 100 and 100.
+}
+
+test "it does that for half of the leaves, leaving out those of one cluster" {
+  expect width_after([[0, 90], [200, 210], [400, 440], [600], [700]]) == 40
+  expect width_after([[0, 90], [200, 210], [400, 440], [600, 620]]) == 20
+}
+
+test "it's raised by a thirty-second, however little the clusters need" {
+  expect width_after([[0, 8]], 64) == 66.001
+  expect width_after([[0], [8]], 64) == 66.001
+  expect width_after([[0], [8]]) == 0.001
+}
+
+// Whether, in at least half of the leaves, at least half of the clusters could join a neighbor.
+fn half_could_join(leaves: [List<Group>], width: Width) -> Bool {
+  2 * leaves.count(leaf => {
+    var joining = 0
+    for at, cluster in leaf {
+      var others = copy leaf
+      others.remove(at)
+      if others.any(other => cluster.plus(other).is_within(width)) { joining += 1 }
+    }
+
+    2 * joining >= leaf.size
+  }) >= leaves.size
+}
+
+test "it's the least width that does, to within a thousandth, for clusters of any size" (
+  seed: u8,
+  first_width: u8,
+) {
+  var pager = tiny_pager(400), tree = Tree.empty(), leaves = List<List<Group>>()
+  limits = Limits { width: Width(first_width), leaves: pager.layout.max_leaves }
+  for basket in scattered(120, 1500, seed) {
+    expect tree.insert(Summary.of_basket(basket), limits, edit pager)
+  }
+
+  tree.each_leaf(pager, leaf => leaves.push(leaf.map(entry => model.of_summary(entry.summary))))
+  width = next_width(tree, 0, pager)
+  expect half_could_join(leaves, width + 0.001) and not half_could_join(leaves, width - 0.002)
+}
