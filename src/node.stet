@@ -78,6 +78,14 @@ pub spec fn floats_are_right(entries: [Entry], to: Summary) -> Bool {
   }
 }
 
+// Whether every entry but the nearest is still as it was, in the same place.
+pub spec fn only_nearest_changed(before: [Entry], after: [Entry], to: Summary) -> Bool {
+  not floats_are_right(before, to)
+    or (before.size <= after.size and every at, entry in before {
+      identical(after[at], entry) or is_first_nearest(before, at, to)
+    })
+}
+
 // The position of the entry whose center is nearest. The first wins a tie.
 fn nearest(entries: [Entry], to: Summary) -> Size {
   require entries.size > 0
@@ -192,6 +200,11 @@ pub fn Node.insert(edit self, cluster: Summary, limits: Limits, edit pager: Page
       == held(old @entries, which) + if succeeds and result { cluster.amount(which) } else { 0 }
   }
 
+  // At every level, the cluster goes to the nearest entry, and the leaf is given this limit.
+  claim only_nearest_changed(old @entries, @entries, cluster)
+  claim before place(_, placed, width, _) { identical(placed, cluster) and width == limits.width }
+  claim if succeeds { place called }
+
   if @level == 0 {
     has_room = @entries.size < pager.layout.capacity() or pager.leaves < limits.leaves
     if not place(edit @entries, cluster, limits.width, has_room) { return false }
@@ -217,6 +230,9 @@ fn Entry.insert(
       == (old @summary).amount(which) + if succeeds and result { cluster.amount(which) } else { 0 }
   }
 
+  claim before place(_, placed, width, _) { identical(placed, cluster) and width == limits.width }
+  claim if succeeds { place called }
+
   @load(level, edit pager)
   :loaded(child) = edit @below else panic("it was just loaded")
   if not child.insert(cluster, limits, edit pager) { return false }
@@ -230,6 +246,8 @@ pub fn Node.graft(edit self, take leaf: Entry, edit pager: Pager) {
     held(@entries, which)
       == held(old @entries, which) + if succeeds { (old leaf).summary.amount(which) } else { 0 }
   }
+
+  claim only_nearest_changed(old @entries, @entries, (old leaf).summary)
 
   if @level == 1 {
     @entries.push(leaf)
@@ -269,6 +287,8 @@ pub fn Node.move_last(edit self, edit into: Tree, limits: Limits, edit pager: Pa
   claim if fails or not result {
     every which: Part { into.amount(which) == (old into).amount(which) }
   }
+
+  claim before Tree.insert(_, _, given, _) { given == limits }
 
   last = @entries.size - 1
   if @level == 0 {
@@ -311,6 +331,8 @@ fn Entry.move_last(
     every which: Part { into.amount(which) == (old into).amount(which) }
   }
 
+  claim before Tree.insert(_, _, given, _) { given == limits }
+
   @load(level, edit pager)
   :loaded(child) = edit @below else panic("it was just loaded")
   if not child.move_last(edit into, limits, edit pager) { return :refused }
@@ -326,6 +348,8 @@ fn Entry.move_last(
 // Replaces an entry by two, if its child has outgrown a page.
 pub fn split_if_overfull(edit entries: List<Entry>, at: Size, edit pager: Pager) {
   claim every which: Part { held(entries, which) == held(old entries, which) }
+  claim (old entries).size <= entries.size
+    and every other, entry in old entries { other == at or identical(entries[other], entry) }
 
   :loaded(seen) = entries[at].below else return
   if seen.entries.size <= pager.layout.capacity() { return }

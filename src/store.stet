@@ -126,20 +126,39 @@ pub fn Store.absorb(edit self, amounts: [Amount], progress: Progress) {
 
   claim if succeeds { @progress == progress } else { @progress == old @progress }
 
+  claim @width >= old @width
+  claim never uses Tree.insert except [Store.try_to_add, Store.finish_rebuild]
+
   if @baskets >= max_count { fail TooManyBaskets {} }
 
   // This ends because each rebuild raises the width, and in the end any cluster can be joined.
   basket = Summary.of_basket(amounts)
   loop {
     @finish_rebuild()
-    @prepare_step()
-    limits = Limits { width: @width, leaves: @pager.layout.leaves_for_baskets() }
-    if @tree.insert(basket, limits, edit @pager) { break }
+    if @try_to_add(basket) { break }
     @start_rebuild()
   }
 
   @baskets += 1
   @advance(progress)
+}
+
+// Returns false, with nothing added, if the tree is full.
+fn Store.try_to_add(edit self, basket: Summary) -> Bool {
+  claim every which: Part {
+    @amount(which)
+      == (old self).amount(which) + if succeeds and result { basket.amount(which) } else { 0 }
+  }
+
+  // The basket is held to the store's current limit.
+  claim @width == old @width
+  claim before Tree.insert(_, added, limits, _) {
+    identical(added, basket) and limits.width == old @width
+  }
+
+  @prepare_step()
+  limits = Limits { width: @width, leaves: @pager.layout.leaves_for_baskets() }
+  @tree.insert(basket, limits, edit @pager)
 }
 
 pub fn Store.is_rebuilding(self) -> Bool { not @old_tree.is_empty() }
@@ -157,6 +176,10 @@ fn Store.start_rebuild(edit self) {
 
 fn Store.finish_rebuild(edit self) {
   claim every which: Part { @amount(which) == (old self).amount(which) }
+
+  // The clusters that move are held to the new limit, so those that fit together are joined.
+  claim @width == old @width
+  claim before Tree.insert(_, _, limits, _) { limits.width == old @width }
 
   while @is_rebuilding() {
     invariant every which: Part { @amount(which) == (old self).amount(which) }

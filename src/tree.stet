@@ -27,6 +27,12 @@ pub fn Tree.insert(edit self, cluster: Summary, limits: Limits, edit pager: Page
       == (old self).amount(which) + if succeeds and result { cluster.amount(which) } else { 0 }
   }
 
+  claim before node.place(_, placed, width, _) {
+    identical(placed, cluster) and width == limits.width
+  }
+
+  claim if succeeds and not (old self).is_empty() { node.place called }
+
   if @is_empty() {
     if pager.leaves >= limits.leaves { return false }
     leaf = Entry.of_node(Node { level: 0, entries: [Entry.of_cluster(cluster)] })
