@@ -2,7 +2,7 @@ import io
 import random
 import ./layout { Columns, Layout }
 import ./pager { Pager }
-import ./summary { Amount, Summary }
+import ./summary { Amount, Summary, Width }
 
 // Four entries fill a page and none is spare, so a few baskets make a deep tree or a full one.
 pub fn tiny_layout(pages: Size, columns: Columns = 2) -> Layout {
@@ -11,7 +11,9 @@ pub fn tiny_layout(pages: Size, columns: Columns = 2) -> Layout {
   layout.plan_with_pages(allowance, columns, 0, page_bytes) else panic("too few pages")
 }
 
-pub fn tiny_pager(pages: Size) -> Pager { Pager(io.open_to_write("store"), tiny_layout(pages)) }
+pub fn tiny_pager(pages: Size, width: Width = 1000) -> Pager {
+  Pager(io.open_to_write("store"), tiny_layout(pages), width)
+}
 
 // A count and two columns' sums and squares, added up without any of the program's code.
 pub type Totals = [i128; 5]

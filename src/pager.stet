@@ -7,6 +7,7 @@ import io
 import ./layout { Layout, first_page_at }
 import ./node { Link, Node }
 import ./page
+import ./summary { Width }
 
 pub type Damage = bad_page(u32) | bad_header | bad_tree(LogLine)
 
@@ -23,6 +24,7 @@ pub Damage is Shown {
 pub type Pager {
   pub readonly file: io.File,
   pub readonly layout: Layout,
+  pub readonly width: Width,      // the limit, which each cluster that's read has to be within
   pub readonly leaves: Size = 0,  // in both trees
   pub readonly cached: Size = 0,  // the nodes that were read or made since the cache was emptied
   changed: Size = 0,              // at least the number of pages that the next save will write
@@ -34,7 +36,11 @@ pub type Pager {
   claim every number in @free { number < @end }
   claim every number in @released { number < @end }
 
-pub fn Pager.new(take file: io.File, layout: Layout) -> Pager { Pager { file, layout } }
+pub fn Pager.new(take file: io.File, layout: Layout, width: Width) -> Pager {
+  Pager { file, layout, width }
+}
+
+pub fn Pager.widen(edit self, width: Width) { @width = width }
 
 // Says what the saved trees use. This has to come before any write.
 pub fn Pager.set_used(edit self, pages: [u32], leaves: Size) {
@@ -64,7 +70,12 @@ pub fn Pager.read(self, link: Link) -> Node {
   damage = Damage.bad_page(link.page)
   bytes = @file.read_exact(@layout.offset(link.page), @layout.page_bytes) else fail damage
   if crc.crc32c(0, bytes) != link.checksum { fail damage }
-  page.decode(bytes, @layout, link) else fail damage
+  node = page.decode(bytes, @layout, link) else fail damage
+  if node.level == 0 and not node.entries.all(entry => entry.summary.is_no_wider_than(@width)) {
+    fail damage
+  }
+
+  node
 }
 
 // Writes a changed node to a free page.

@@ -26,6 +26,15 @@ test "a page that's stale or missing is damage" {
   expect pager.read(Link { ..first, page: 2 }) fails :bad_page(2)
 }
 
+test "a cluster that's wider than the limit is damage" {
+  (low, high, width): (Amount, Amount, Width) = each((0, 5, 5), (-2147483648, -2147483641, 7))
+  var pager = tiny_pager(20, width), cluster = Summary.of_basket([low, low])
+  cluster.add(Summary.of_basket([high, low]))
+  link = pager.write(Node { level: 0, entries: [Entry.of_cluster(cluster)] })
+  expect pager.read(link) succeeds
+  expect tiny_pager(20, width - 0.001).read(link) fails :bad_page(0)
+}
+
 test "a changed node's page is only reused after a save" {
   var pager = tiny_pager(20)
   var saved: Link? = pager.write(leaf(1))

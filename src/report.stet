@@ -42,7 +42,7 @@ pub fn status(store: Store) -> Text {
     columns: {layout.columns}
     baskets: {store.baskets}
     clusters: {clusters}
-    width limit: {store.width}
+    width limit: {store.pager.width}
     rebuilds: {store.rebuilds}{if store.is_rebuilding() { ", the last unfinished" } else { "" }}
     leaves: {store.pager.leaves} of {layout.leaves_for_baskets()}
     bytes: {store.pager.file.size()} of {layout.allowance}

@@ -26,7 +26,6 @@ pub TooManyBaskets is Shown {
 
 pub type Store {
   pub readonly pager: Pager,
-  pub readonly width: Width,
   pub readonly baskets: Size,
   pub readonly progress: Progress,
   pub readonly rebuilds: Size,
@@ -93,7 +92,7 @@ fn write_header(file: io.File, saved: Header, first: HeaderCopy) {
 
 // The free pages aren't listed in the file. They're the ones that no branch links to.
 fn load(take file: io.File, saved: Header, cache_bytes: Size) -> Store {
-  var pager = Pager(file, saved.layout), usage = Usage {}
+  var pager = Pager(file, saved.layout, saved.width), usage = Usage {}
   tree = Tree.open(saved.tree, pager)
   old_tree = Tree.open(saved.old_tree, pager)
   tree.add_usage(edit usage, pager)
@@ -103,7 +102,6 @@ fn load(take file: io.File, saved: Header, cache_bytes: Size) -> Store {
 
   Store {
     pager,
-    width: saved.width,
     baskets: saved.baskets,
     progress: saved.progress,
     rebuilds: saved.rebuilds,
@@ -126,7 +124,7 @@ pub fn Store.absorb(edit self, amounts: [Amount], progress: Progress) {
 
   claim if succeeds { @progress == progress } else { @progress == old @progress }
 
-  claim @width >= old @width
+  claim @pager.width >= old @pager.width
   claim never uses Tree.insert except [Store.try_to_add, Store.finish_rebuild]
 
   if @baskets >= max_count { fail TooManyBaskets {} }
@@ -151,13 +149,13 @@ fn Store.try_to_add(edit self, basket: Summary) -> Bool {
   }
 
   // The basket is held to the store's current limit.
-  claim @width == old @width
+  claim @pager.width == old @pager.width
   claim before Tree.insert(_, added, limits, _) {
-    identical(added, basket) and limits.width == old @width
+    identical(added, basket) and limits.width == old @pager.width
   }
 
   @prepare_step()
-  limits = Limits { width: @width, leaves: @pager.layout.leaves_for_baskets() }
+  limits = Limits { width: @pager.width, leaves: @pager.layout.leaves_for_baskets() }
   @tree.insert(basket, limits, edit @pager)
 }
 
@@ -166,10 +164,10 @@ pub fn Store.is_rebuilding(self) -> Bool { not @old_tree.is_empty() }
 fn Store.start_rebuild(edit self) {
   require not @is_rebuilding()
 
-  claim if succeeds { 32 * @width.units > 33 * (old @width).units }
+  claim if succeeds { 32 * @pager.width.units > 33 * (old @pager.width).units }
   claim every which: Part { @amount(which) == (old self).amount(which) }
 
-  @width = widening.next_width(@tree, @width, @pager)
+  @pager.widen(widening.next_width(@tree, @pager.width, @pager))
   @old_tree = replace(edit @tree, Tree.empty())
   @rebuilds += 1
 }
@@ -178,14 +176,14 @@ fn Store.finish_rebuild(edit self) {
   claim every which: Part { @amount(which) == (old self).amount(which) }
 
   // The clusters that move are held to the new limit, so those that fit together are joined.
-  claim @width == old @width
-  claim before Tree.insert(_, _, limits, _) { limits.width == old @width }
+  claim @pager.width == old @pager.width
+  claim before Tree.insert(_, _, limits, _) { limits.width == old @pager.width }
 
   while @is_rebuilding() {
     invariant every which: Part { @amount(which) == (old self).amount(which) }
 
     @prepare_step()
-    @old_tree.move_last(edit @tree, @width, edit @pager)
+    @old_tree.move_last(edit @tree, @pager.width, edit @pager)
   }
 }
 
@@ -218,7 +216,7 @@ pub fn Store.save(edit self) {
 
   saved = Header {
     layout: @pager.layout,
-    width: @width,
+    width: @pager.width,
     baskets: @baskets,
     progress: @progress,
     tree: @tree.save(edit @pager),

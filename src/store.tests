@@ -84,7 +84,7 @@ fn expect_sound(baskets: [[Amount; 2]]) {
   store = open_to_read("store")
   clusters = store.clusters()
   expect totals_of_clusters(clusters) == totals_of_baskets(baskets[..store.progress.lines])
-  expect clusters.all(cluster => model.of_summary(cluster).is_within(store.width))
+  expect clusters.all(cluster => model.of_summary(cluster).is_within(store.pager.width))
   expect Fs.files["store"].size <= store.pager.layout.allowance
 }
 
@@ -170,16 +170,17 @@ fn Store.absorb_by_the_model(edit self, amounts: [Amount]) {
   loop {
     @prepare_step()
     leaves = @pager.layout.leaves_for_baskets()
-    expected = model.after_adding(@tree.root, model.of_basket(amounts), @width, leaves, @pager)
+    expected =
+      model.after_adding(@tree.root, model.of_basket(amounts), @pager.width, leaves, @pager)
     is_added =
-      @tree.insert(Summary.of_basket(amounts), Limits { width: @width, leaves }, edit @pager)
+      @tree.insert(Summary.of_basket(amounts), Limits { width: @pager.width, leaves }, edit @pager)
     expect is_added == (expected is not none)
     if expected is some(groups) {
       expect @groups().sorted() == groups
       return
     }
 
-    @width = widening.next_width(@tree, @width, @pager)
+    @pager.widen(widening.next_width(@tree, @pager.width, @pager))
     @old_tree = replace(edit @tree, Tree.empty())
     @rebuilds += 1
     while @is_rebuilding() { @move_by_the_model() }
@@ -191,9 +192,9 @@ fn Store.move_by_the_model(edit self) {
   @prepare_step()
   leaf = model.last_leaf(@old_tree.root, @pager)
   leaves = @pager.layout.max_leaves
-  expected = model.after_adding(@tree.root, leaf[leaf.size - 1], @width, leaves, @pager)
+  expected = model.after_adding(@tree.root, leaf[leaf.size - 1], @pager.width, leaves, @pager)
     else (@groups() + leaf).sorted()
-  @old_tree.move_last(edit @tree, @width, edit @pager)
+  @old_tree.move_last(edit @tree, @pager.width, edit @pager)
   expect @groups().sorted() == expected
 }
 
@@ -217,7 +218,7 @@ test "each basket, and each cluster that a rebuild moves, goes where the model s
     amounts = List.filled_by(spread.columns, _ => i32(spread.lowest + rng.below(spread.values)))
     store.absorb(amounts, Progress {})
     twin.absorb_by_the_model(amounts)
-    expect (store.width, store.rebuilds) == (twin.width, twin.rebuilds)
+    expect (store.pager.width, store.rebuilds) == (twin.pager.width, twin.rebuilds)
     expect store.groups() == twin.groups()
     if store.rebuilds > 0 { since_rebuilt += 1 }
     tallest = max(tallest, store.tree.root.level)
@@ -238,7 +239,8 @@ test "a rebuild joins the clusters that the new limit allows" {
 
   store.start_rebuild()
   store.finish_rebuild()
-  expect store.width == 3 and store.clusters().map(cluster => cluster.count) == List.filled(20, 2)
+  expect store.pager.width == 3
+    and store.clusters().map(cluster => cluster.count) == List.filled(20, 2)
 
   // A basket is held to the new limit, no less and no more.
   store.absorb([0, 5], Progress {})

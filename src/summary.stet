@@ -123,18 +123,9 @@ pub fn Summary.can_join(self, other: Summary, limit: Width) -> Bool {
 
   if @can_join_quickly(other, limit) is some(answer) { return answer }
 
-  count = @count + other.count
-  var spread = Integer.from_int(0)
-  for at, column in @columns {
-    invariant spread.value() == joined_spread(self, other, at)
-
-    sum = Integer.from_i128(column.sum + other.columns[at].sum)
-    squares = Integer.from_i128(column.squares + other.columns[at].squares)
-    spread = spread.add(squares.mul_int(count).sub(sum.mul(sum)))
-  }
-
-  allowed = Integer.from_int(limit.units).mul_int(limit.units).mul_int(count).mul_int(count - 1)
-  spread.mul_int(2_000_000).compare(allowed) <= 0
+  var joined = copy self
+  joined.add(other)
+  joined.is_no_wider_than(limit)
 }
 
 // The same test in 128 bits. Returns none if the numbers are too large for that.
@@ -156,6 +147,47 @@ fn Summary.can_join_quickly(self, other: Summary, limit: Width) -> Bool? {
 
   allowed = try (i128(limit.units) * limit.units).checked_mul(count * (count - 1))
   (try spread.checked_mul(2_000_000)) <= allowed
+}
+
+pub fn Summary.is_no_wider_than(self, limit: Width) -> Bool {
+  claim result == @is_within(limit)
+
+  if @is_no_wider_quickly(limit) is some(answer) { return answer }
+
+  var spread = Integer.from_int(0)
+  for at, column in @columns {
+    invariant spread.value()
+      == @columns[..at].sum(each => @count * each.squares - each.sum * each.sum)
+
+    sum = Integer.from_i128(column.sum)
+    spread = spread.add(Integer.from_i128(column.squares).mul_int(@count).sub(sum.mul(sum)))
+  }
+
+  allowed = Integer.from_int(limit.units).mul_int(limit.units).mul_int(@count).mul_int(@count - 1)
+  spread.mul_int(2_000_000).compare(allowed) <= 0
+}
+
+fn Summary.is_no_wider_quickly(self, limit: Width) -> Bool? {
+  claim if result is some(answer) { answer == @is_within(limit) }
+
+  var spread: i128 = 0
+  for at, column in @columns {
+    invariant spread == @columns[..at].sum(each => @count * each.squares - each.sum * each.sum)
+
+    spread = try spread.checked_add(try column.spread(@count))
+  }
+
+  allowed = try (i128(limit.units) * limit.units).checked_mul(i128(@count) * (@count - 1))
+  (try spread.checked_mul(2_000_000)) <= allowed
+}
+
+// This runs for all that's read from a leaf, so it skips the slow checks where it can.
+fn Column.spread(self, count: Count) -> i128? {
+  if Int.of(@sum) is some(sum) and Int.of(@squares) is some(squares) {
+    return i128(squares) * count - i128(sum) * sum
+  }
+
+  (try @squares.checked_mul(count)).checked_sub(try @sum.checked_mul(@sum))
 }
 
 // Roughly how wide the two groups would be together. It only guides the choice of a new limit.
