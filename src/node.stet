@@ -33,6 +33,34 @@ pub spec fn held(entries: [Entry], which: Part) -> Int {
   entries.sum(entry => entry.summary.amount(which))
 }
 
+// Whether the clusters below this node are all at level 0, and none is wider than the limit. That's
+// about what's in memory. A child that's still on its page is held to it as it's read.
+pub spec fn Node.is_within(self, limit: Width) -> Bool {
+  every entry in @entries {
+    if @level == 0 {
+      entry.below is :nothing and entry.summary.is_within(limit)
+    } else {
+      entry.child_is_within(@level - 1, limit)
+    }
+  }
+}
+
+pub spec fn Entry.child_is_within(self, level: Int, limit: Width) -> Bool {
+  if @below is :loaded(child) { child.level == level and child.is_within(limit) } else { true }
+}
+
+pub proof fn stays_within(node: Node, limit: Width, higher: Width) {
+  require limit <= higher, node.is_within(limit)
+
+  claim node.is_within(higher)
+
+  prove every entry in node.entries {
+    if node.level > 0 { entry.child_is_within(node.level - 1, higher) }
+  } by {
+    if entry.below is :loaded(child) { stays_within(child, limit, higher) }
+  }
+}
+
 pub fn Entry.of_cluster(take summary: Summary) -> Entry { Entry { summary, below: :nothing } }
 
 pub fn Entry.of_page(take summary: Summary, link: Link) -> Entry {
@@ -205,6 +233,10 @@ pub fn Node.insert(edit self, cluster: Summary, limits: Limits, edit pager: Page
   claim before place(_, placed, width, _) { identical(placed, cluster) and width == limits.width }
   claim if succeeds { place called }
 
+  proved require limits.width == pager.width and cluster.is_within(pager.width)
+  proved require @is_within(pager.width)
+  claim @is_within(pager.width)
+
   if @level == 0 {
     has_room = @entries.size < pager.layout.capacity() or pager.leaves < limits.leaves
     if not place(edit @entries, cluster, limits.width, has_room) { return false }
@@ -233,6 +265,10 @@ fn Entry.insert(
   claim before place(_, placed, width, _) { identical(placed, cluster) and width == limits.width }
   claim if succeeds { place called }
 
+  proved require limits.width == pager.width and cluster.is_within(pager.width)
+  proved require @child_is_within(level, pager.width)
+  claim @child_is_within(level, pager.width)
+
   @load(level, edit pager)
   :loaded(child) = edit @below else panic("it was just loaded")
   if not child.insert(cluster, limits, edit pager) { return false }
@@ -248,6 +284,9 @@ pub fn Node.graft(edit self, take leaf: Entry, edit pager: Pager) {
   }
 
   claim only_nearest_changed(old @entries, @entries, (old leaf).summary)
+
+  proved require @level > 0 and @is_within(pager.width) and leaf.child_is_within(0, pager.width)
+  claim @is_within(pager.width)
 
   if @level == 1 {
     @entries.push(leaf)
@@ -265,6 +304,11 @@ fn Entry.graft(edit self, take leaf: Entry, level: Size, edit pager: Pager) {
     @summary.amount(which)
       == (old @summary).amount(which) + if succeeds { (old leaf).summary.amount(which) } else { 0 }
   }
+
+  proved require level > 0
+    and @child_is_within(level, pager.width)
+    and leaf.child_is_within(0, pager.width)
+  claim @child_is_within(level, pager.width)
 
   @load(level, edit pager)
   :loaded(child) = edit @below else panic("it was just loaded")
@@ -289,6 +333,11 @@ pub fn Node.move_last(edit self, edit into: Tree, limits: Limits, edit pager: Pa
   }
 
   claim before Tree.insert(_, _, given, _) { given == limits }
+
+  proved require limits.width == pager.width
+  proved require @is_within(pager.width) and into.is_within(pager.width)
+  claim @is_within(pager.width) and into.is_within(pager.width)
+  claim if succeeds and not result { @level == 0 }
 
   last = @entries.size - 1
   if @level == 0 {
@@ -333,6 +382,11 @@ fn Entry.move_last(
 
   claim before Tree.insert(_, _, given, _) { given == limits }
 
+  proved require limits.width == pager.width
+  proved require @child_is_within(level, pager.width) and into.is_within(pager.width)
+  claim @child_is_within(level, pager.width) and into.is_within(pager.width)
+  claim if succeeds and result is :refused { level == 0 }
+
   @load(level, edit pager)
   :loaded(child) = edit @below else panic("it was just loaded")
   if not child.move_last(edit into, limits, edit pager) { return :refused }
@@ -350,6 +404,12 @@ pub fn split_if_overfull(edit entries: List<Entry>, at: Size, edit pager: Pager)
   claim every which: Part { held(entries, which) == held(old entries, which) }
   claim (old entries).size <= entries.size
     and every other, entry in old entries { other == at or identical(entries[other], entry) }
+
+  claim every level: Size {
+    if every entry in old entries { entry.child_is_within(level, pager.width) } {
+      every entry in entries { entry.child_is_within(level, pager.width) }
+    }
+  }
 
   :loaded(seen) = entries[at].below else return
   if seen.entries.size <= pager.layout.capacity() { return }
@@ -370,6 +430,8 @@ fn divide(take entries: List<Entry>, min_fill: Int) -> (List<Entry>, List<Entry>
     held(result.0, which) + held(result.1, which) == held(old entries, which)
   }
 
+  claim is_permutation(result.0 + result.1, old entries)
+
   one = farthest(entries, entries[0].summary)
   other = farthest(entries, one)
   var first = entries
@@ -389,6 +451,8 @@ fn farthest(entries: [Entry], from: Summary) -> Summary {
 fn Entry.load(edit self, level: Size, edit pager: Pager) {
   claim identical(@summary, old @summary)
 
+  claim if (old self).child_is_within(level, pager.width) { @child_is_within(level, pager.width) }
+
   :stored(link) = @below else return
   @below = :loaded(read_child(@summary, link, level, pager))
   pager.note_cached()
@@ -398,6 +462,8 @@ fn read_child(summary: Summary, link: Link, level: Size, pager: Pager) -> Node {
   claim if succeeds {
     every which: Part { held(result.entries, which) == summary.amount(which) }
   }
+
+  claim if succeeds { result.level == level and result.is_within(pager.width) }
 
   child = pager.read(link)
   if child.level != level or not total(child.entries).has_same_totals(summary) {
@@ -410,6 +476,8 @@ fn read_child(summary: Summary, link: Link, level: Size, pager: Pager) -> Node {
 // Calls `visit` on this node and on each below it, down to the level `lowest`. It adds nothing to
 // the cache.
 pub fn Node.walk(self, lowest: Size, pager: Pager, visit: fn(Node)) {
+  proved require @is_within(pager.width)
+
   visit(self)
   if @level <= lowest { return }
 
@@ -426,16 +494,25 @@ pub fn Node.walk(self, lowest: Size, pager: Pager, visit: fn(Node)) {
 pub fn Node.save(edit self, edit pager: Pager) -> Link {
   claim every which: Part { held(@entries, which) == held(old @entries, which) }
 
+  proved require @is_within(pager.width)
+  claim @is_within(pager.width)
+
   if @saved is some(link) { return link }
 
-  for edit entry in @entries { entry.save(edit pager) }
+  if @level > 0 {
+    for edit entry in @entries { entry.save(@level - 1, edit pager) }
+  }
+
   link = pager.write(self)
   @saved = link
   link
 }
 
-fn Entry.save(edit self, edit pager: Pager) {
+fn Entry.save(edit self, level: Size, edit pager: Pager) {
   claim identical(@summary, old @summary)
+
+  proved require @child_is_within(level, pager.width)
+  claim @child_is_within(level, pager.width)
 
   if edit @below is :loaded(child) { _ = child.save(edit pager) }
 }

@@ -49,6 +49,12 @@ fn encode_entry(entry: Entry, edit out: [u8]) {
 pub fn decode(page: [u8], layout: Layout, saved: Link) -> Node? {
   require page.size == layout.page_bytes
 
+  claim if result is some(node) {
+    node.saved == saved and every entry in node.entries {
+      if node.level == 0 { entry.below is :nothing } else { entry.below is :stored(_) }
+    }
+  }
+
   (level, count) = (Int(page.load_le32(0)), Int(page.load_le32(4)))
   if level > layout.max_root_level() or not (1 <= count <= layout.capacity()) { return none }
 

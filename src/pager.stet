@@ -67,6 +67,8 @@ pub fn Pager.trim(self) {
 }
 
 pub fn Pager.read(self, link: Link) -> Node {
+  claim if succeeds { result.is_within(@width) }
+
   damage = Damage.bad_page(link.page)
   bytes = @file.read_exact(@layout.offset(link.page), @layout.page_bytes) else fail damage
   if crc.crc32c(0, bytes) != link.checksum { fail damage }
@@ -83,6 +85,8 @@ pub fn Pager.write(edit self, node: Node) -> Link {
   claim before io.File.write_at(_, at, data) {
     first_page_at <= at and at + data.size <= old @layout.allowance
   }
+
+  proved require node.is_within(@width)
 
   number = @allocate()
   bytes = page.encode(node, @layout)

@@ -9,7 +9,7 @@ import io
 import ./header { Header, Progress }
 import ./layout { Layout, block_bytes }
 import ./locks
-import ./node { Limits }
+import ./node { Limits, stays_within }
 import ./pager { Damage, Pager }
 import ./summary { Amount, Part, Summary, Width, basket_amount, max_count }
 import ./tree { Tree, Usage }
@@ -34,6 +34,8 @@ pub type Store {
   cache_bytes: Size,
   is_saved: Bool = true,
 }
+  // No cluster is ever wider than the limit, even in the middle of a rebuild.
+  claim @tree.is_within(@pager.width) and @old_tree.is_within(@pager.width)
 
 // What the store's clusters hold together of one count, sum or sum of squares.
 pub spec fn Store.amount(self, which: Part) -> Int { @tree.amount(which) + @old_tree.amount(which) }
@@ -154,6 +156,8 @@ fn Store.try_to_add(edit self, basket: Summary) -> Bool {
     identical(added, basket) and limits.width == old @pager.width
   }
 
+  proved require basket.is_within(@pager.width)
+
   @prepare_step()
   limits = Limits { width: @pager.width, leaves: @pager.layout.leaves_for_baskets() }
   @tree.insert(basket, limits, edit @pager)
@@ -167,7 +171,9 @@ fn Store.start_rebuild(edit self) {
   claim if succeeds { 32 * @pager.width.units > 33 * (old @pager.width).units }
   claim every which: Part { @amount(which) == (old self).amount(which) }
 
-  @pager.widen(widening.next_width(@tree, @pager.width, @pager))
+  width = widening.next_width(@tree, @pager.width, @pager)
+  proof stays_within(@tree.root, @pager.width, width)
+  @pager.widen(width)
   @old_tree = replace(edit @tree, Tree.empty())
   @rebuilds += 1
 }

@@ -69,6 +69,7 @@ pub fn Summary.new(count: Count, take columns: List<Column>) -> Summary {
 
 pub fn Summary.of_basket(amounts: [Amount]) -> Summary {
   claim every which: Part { result.amount(which) == basket_amount(amounts, which) }
+  claim every limit: Width { result.is_within(limit) }
 
   Summary(1, amounts.map(amount => Column { sum: amount, squares: i128(amount) * amount }))
 }

@@ -8,9 +8,15 @@ pub type Tree { pub readonly root: Node }
 
 pub spec fn Tree.amount(self, which: Part) -> Int { held(@root.entries, which) }
 
+pub spec fn Tree.is_within(self, limit: Width) -> Bool {
+  @root.level > 0 and @root.is_within(limit)
+}
+
 pub fn Tree.empty() -> Tree { Tree { root: Node { level: 1, entries: [] } } }
 
 pub fn Tree.open(root: Link?, pager: Pager) -> Tree {
+  claim if succeeds { result.is_within(pager.width) }
+
   link = root else return Tree.empty()
   node = pager.read(link)
   if node.level == 0 { fail Damage.bad_page(link.page) }
@@ -33,6 +39,10 @@ pub fn Tree.insert(edit self, cluster: Summary, limits: Limits, edit pager: Page
 
   claim if succeeds and not (old self).is_empty() { node.place called }
 
+  proved require limits.width == pager.width and cluster.is_within(pager.width)
+  proved require @is_within(pager.width)
+  claim @is_within(pager.width)
+
   if @is_empty() {
     if pager.leaves >= limits.leaves { return false }
     leaf = Entry.of_node(Node { level: 0, entries: [Entry.of_cluster(cluster)] })
@@ -53,6 +63,9 @@ pub fn Tree.graft(edit self, take leaf: Entry, edit pager: Pager) {
       == (old self).amount(which) + if succeeds { (old leaf).summary.amount(which) } else { 0 }
   }
 
+  proved require @is_within(pager.width) and leaf.child_is_within(0, pager.width)
+  claim @is_within(pager.width)
+
   if @is_empty() { return @plant(leaf, edit pager) }
 
   @root.graft(leaf, edit pager)
@@ -67,6 +80,9 @@ pub fn Tree.move_last(edit self, edit into: Tree, width: Width, edit pager: Page
     @amount(which) + into.amount(which) == (old self).amount(which) + (old into).amount(which)
   }
 
+  proved require width == pager.width and @is_within(width) and into.is_within(width)
+  claim @is_within(width) and into.is_within(width)
+
   _ = @root.move_last(edit into, Limits { width, leaves: pager.layout.max_leaves }, edit pager)
 }
 
@@ -79,6 +95,9 @@ fn Tree.plant(edit self, take leaf: Entry, edit pager: Pager) {
 fn Tree.grow_if_overfull(edit self, edit pager: Pager) {
   claim every which: Part { @amount(which) == (old self).amount(which) }
 
+  proved require @is_within(pager.width)
+  claim @is_within(pager.width)
+
   if @root.entries.size <= pager.layout.capacity() { return }
 
   level = @root.level + 1
@@ -90,6 +109,8 @@ fn Tree.grow_if_overfull(edit self, edit pager: Pager) {
 
 // Calls `visit` with the clusters of each leaf.
 pub fn Tree.each_leaf(self, pager: Pager, visit: fn([Entry])) {
+  proved require @is_within(pager.width)
+
   @root.walk(0, pager, node => if node.level == 0 { visit(node.entries) })
 }
 
@@ -98,6 +119,8 @@ pub data Usage { pages: List<u32> = [], leaves: Size = 0, baskets: i128 = 0 }
 
 // This reads the branches of a tree that was just opened, but not its leaves.
 pub fn Tree.add_usage(self, edit usage: Usage, pager: Pager) {
+  proved require @is_within(pager.width)
+
   if @root.saved is some(link) { usage.pages.push(link.page) }
   @root.walk(1, pager, node => {
     for entry in node.entries {
@@ -114,12 +137,19 @@ pub fn Tree.add_usage(self, edit usage: Usage, pager: Pager) {
 pub fn Tree.save(edit self, edit pager: Pager) -> Link? {
   claim every which: Part { @amount(which) == (old self).amount(which) }
 
+  proved require @is_within(pager.width)
+  claim @is_within(pager.width)
+
   if @is_empty() { none } else { @root.save(edit pager) }
 }
 
 // Drops all that's saved from memory, apart from the root.
 pub fn Tree.unload(edit self) {
   claim every which: Part { @amount(which) == (old self).amount(which) }
+
+  claim every limit: Width {
+    if (old self).is_within(limit) { @is_within(limit) }
+  }
 
   for edit entry in @root.entries { entry.unload() }
 }
