@@ -1,6 +1,7 @@
 // A node of the tree, as it's held in memory. Its children are read from their pages when they're
 // first needed.
 import bytes { Bytes }
+import ./census { is_noted, is_sound, is_sound_in, unsaved, unsaved_below, unsaved_in }
 import ./nearness { compare_exactly, is_nearer, margin_is_enough, with_margin }
 import ./pager { Damage, Pager }
 import ./summary { Part, Summary, Width, fit_together }
@@ -47,6 +48,10 @@ pub spec fn Node.is_within(self, limit: Width) -> Bool {
 
 pub spec fn Entry.child_is_within(self, level: Int, limit: Width) -> Bool {
   if @below is :loaded(child) { child.level == level and child.is_within(limit) } else { true }
+}
+
+pub spec fn Entry.has_unsaved_child(self) -> Bool {
+  @below is :loaded(child) and child.saved is none
 }
 
 pub proof fn stays_within(node: Node, limit: Width, higher: Width) {
@@ -234,8 +239,11 @@ pub fn Node.insert(edit self, cluster: Summary, limits: Limits, edit pager: Page
   claim if succeeds { place called }
 
   proved require limits.width == pager.width and cluster.is_within(pager.width)
-  proved require @is_within(pager.width)
-  claim @is_within(pager.width)
+  proved require is_sound(self, pager.width)
+  claim is_sound(self, pager.width)
+  spec most = if succeeds and result { 2 * (old @level) + 1 } else { 0 }
+  claim is_noted(unsaved(self) - unsaved(old self), most, old pager, pager)
+  claim if succeeds and result { @saved is none }
 
   if @level == 0 {
     has_room = @entries.size < pager.layout.capacity() or pager.leaves < limits.leaves
@@ -266,8 +274,11 @@ fn Entry.insert(
   claim if succeeds { place called }
 
   proved require limits.width == pager.width and cluster.is_within(pager.width)
-  proved require @child_is_within(level, pager.width)
-  claim @child_is_within(level, pager.width)
+  proved require is_sound_in(self, level, pager.width)
+  claim is_sound_in(self, level, pager.width)
+  spec most = if succeeds and result { 2 * level + 1 } else { 0 }
+  claim is_noted(unsaved_in(self) - unsaved_in(old self), most, old pager, pager)
+  claim if succeeds and result { @has_unsaved_child() }
 
   @load(level, edit pager)
   :loaded(child) = edit @below else panic("it was just loaded")
@@ -285,8 +296,21 @@ pub fn Node.graft(edit self, take leaf: Entry, edit pager: Pager) {
 
   claim only_nearest_changed(old @entries, @entries, (old leaf).summary)
 
-  proved require @level > 0 and @is_within(pager.width) and leaf.child_is_within(0, pager.width)
-  claim @is_within(pager.width)
+  proved require @level > 0 and is_sound(self, pager.width) and is_sound_in(leaf, 0, pager.width)
+  claim is_sound(self, pager.width)
+  claim if fails {
+    is_noted(unsaved(self) - unsaved(old self), 0, old pager, pager)
+  }
+
+  claim if succeeds {
+    @saved is none
+      and is_noted(
+        unsaved(self) - unsaved(old self) - unsaved_in(old leaf),
+        2 * @level + 1,
+        old pager,
+        pager,
+      )
+  }
 
   if @level == 1 {
     @entries.push(leaf)
@@ -306,9 +330,22 @@ fn Entry.graft(edit self, take leaf: Entry, level: Size, edit pager: Pager) {
   }
 
   proved require level > 0
-    and @child_is_within(level, pager.width)
-    and leaf.child_is_within(0, pager.width)
-  claim @child_is_within(level, pager.width)
+    and is_sound_in(self, level, pager.width)
+    and is_sound_in(leaf, 0, pager.width)
+  claim is_sound_in(self, level, pager.width)
+  claim if fails {
+    is_noted(unsaved_in(self) - unsaved_in(old self), 0, old pager, pager)
+  }
+
+  claim if succeeds {
+    @has_unsaved_child()
+      and is_noted(
+        unsaved_in(self) - unsaved_in(old self) - unsaved_in(old leaf),
+        2 * level + 1,
+        old pager,
+        pager,
+      )
+  }
 
   @load(level, edit pager)
   :loaded(child) = edit @below else panic("it was just loaded")
@@ -335,9 +372,24 @@ pub fn Node.move_last(edit self, edit into: Tree, limits: Limits, edit pager: Pa
   claim before Tree.insert(_, _, given, _) { given == limits }
 
   proved require limits.width == pager.width
-  proved require @is_within(pager.width) and into.is_within(pager.width)
-  claim @is_within(pager.width) and into.is_within(pager.width)
+  proved require is_sound(self, pager.width) and into.is_sound(pager.width)
+  claim is_sound(self, pager.width) and into.is_sound(pager.width)
   claim if succeeds and not result { @level == 0 }
+  spec most = if succeeds and result {
+    (old @level) + 1 + (old into).most_unsaved_by_step()
+  } else {
+    0
+  }
+
+  claim is_noted(
+    unsaved(self) + into.unsaved() - unsaved(old self) - (old into).unsaved(),
+    most,
+    old pager,
+    pager,
+  )
+  claim if fails or not result {
+    unsaved(self) <= unsaved(old self) and into.root.level == old into.root.level
+  }
 
   last = @entries.size - 1
   if @level == 0 {
@@ -383,9 +435,24 @@ fn Entry.move_last(
   claim before Tree.insert(_, _, given, _) { given == limits }
 
   proved require limits.width == pager.width
-  proved require @child_is_within(level, pager.width) and into.is_within(pager.width)
-  claim @child_is_within(level, pager.width) and into.is_within(pager.width)
+  proved require is_sound_in(self, level, pager.width) and into.is_sound(pager.width)
+  claim is_sound_in(self, level, pager.width) and into.is_sound(pager.width)
   claim if succeeds and result is :refused { level == 0 }
+  spec most = if succeeds and result is not :refused {
+    level + 1 + (old into).most_unsaved_by_step()
+  } else {
+    0
+  }
+
+  claim is_noted(
+    unsaved_in(self) + into.unsaved() - unsaved_in(old self) - (old into).unsaved(),
+    most,
+    old pager,
+    pager,
+  )
+  claim if fails or result is :refused {
+    unsaved_in(self) <= unsaved_in(old self) and into.root.level == old into.root.level
+  }
 
   @load(level, edit pager)
   :loaded(child) = edit @below else panic("it was just loaded")
@@ -406,21 +473,44 @@ pub fn split_if_overfull(edit entries: List<Entry>, at: Size, edit pager: Pager)
     and every other, entry in old entries { other == at or identical(entries[other], entry) }
 
   claim every level: Size {
-    if every entry in old entries { entry.child_is_within(level, pager.width) } {
-      every entry in entries { entry.child_is_within(level, pager.width) }
+    if every entry in old entries { is_sound_in(entry, level, pager.width) } {
+      every entry in entries { is_sound_in(entry, level, pager.width) }
     }
   }
+
+  proved require at < entries.size and entries[at].has_unsaved_child()
+  claim is_noted(unsaved_below(entries) - unsaved_below(old entries), 1, old pager, pager)
 
   :loaded(seen) = entries[at].below else return
   if seen.entries.size <= pager.layout.capacity() { return }
 
-  removed = entries.remove(at)
-  :loaded(child) = take removed.below else panic("it was just seen")
+  pager.note_new(seen.level)
+  (first, second) = entries.remove(at).split(pager.layout.min_fill())
+  entries.insert(at, first)
+  prove identical(entries, (old entries).with_item_at(at, entries[at]))
+  entries.push(second)
+}
+
+fn Entry.split(take self, min_fill: Int) -> (Entry, Entry) {
+  proved require @has_unsaved_child()
+
+  claim every which: Part {
+    result.0.summary.amount(which) + result.1.summary.amount(which) == (old @summary).amount(which)
+  }
+
+  claim unsaved_in(result.0) + unsaved_in(result.1) == unsaved_in(old self) + 1
+  claim every level: Size {
+    every limit: Width {
+      if is_sound_in(old self, level, limit) {
+        is_sound_in(result.0, level, limit) and is_sound_in(result.1, level, limit)
+      }
+    }
+  }
+
+  :loaded(child) = take @below else panic("only a child in memory can be overfull")
   level = child.level
-  (first, second) = divide(take child.entries, pager.layout.min_fill())
-  entries.insert(at, Entry.of_node(Node { level, entries: first }))
-  entries.push(Entry.of_node(Node { level, entries: second }))
-  pager.note_new(level)
+  (first, second) = divide(take child.entries, min_fill)
+  (Entry.of_node(Node { level, entries: first }), Entry.of_node(Node { level, entries: second }))
 }
 
 // Picks two entries that are far apart, and gives each the entries that are nearer to it, as far as
@@ -431,6 +521,7 @@ fn divide(take entries: List<Entry>, min_fill: Int) -> (List<Entry>, List<Entry>
   }
 
   claim is_permutation(result.0 + result.1, old entries)
+  claim unsaved_below(result.0) + unsaved_below(result.1) == unsaved_below(old entries)
 
   one = farthest(entries, entries[0].summary)
   other = farthest(entries, one)
@@ -451,7 +542,8 @@ fn farthest(entries: [Entry], from: Summary) -> Summary {
 fn Entry.load(edit self, level: Size, edit pager: Pager) {
   claim identical(@summary, old @summary)
 
-  claim if (old self).child_is_within(level, pager.width) { @child_is_within(level, pager.width) }
+  claim if is_sound_in(old self, level, pager.width) { is_sound_in(self, level, pager.width) }
+  claim unsaved_in(self) == unsaved_in(old self)
 
   :stored(link) = @below else return
   @below = :loaded(read_child(@summary, link, level, pager))
@@ -463,7 +555,8 @@ fn read_child(summary: Summary, link: Link, level: Size, pager: Pager) -> Node {
     every which: Part { held(result.entries, which) == summary.amount(which) }
   }
 
-  claim if succeeds { result.level == level and result.is_within(pager.width) }
+  claim if succeeds { result.level == level and is_sound(result, pager.width) }
+  claim if succeeds { unsaved(result) == 0 }
 
   child = pager.read(link)
   if child.level != level or not total(child.entries).has_same_totals(summary) {
@@ -476,7 +569,7 @@ fn read_child(summary: Summary, link: Link, level: Size, pager: Pager) -> Node {
 // Calls `visit` on this node and on each below it, down to the level `lowest`. It adds nothing to
 // the cache.
 pub fn Node.walk(self, lowest: Size, pager: Pager, visit: fn(Node)) {
-  proved require @is_within(pager.width)
+  proved require is_sound(self, pager.width)
 
   visit(self)
   if @level <= lowest { return }
@@ -494,13 +587,24 @@ pub fn Node.walk(self, lowest: Size, pager: Pager, visit: fn(Node)) {
 pub fn Node.save(edit self, edit pager: Pager) -> Link {
   claim every which: Part { held(@entries, which) == held(old @entries, which) }
 
-  proved require @is_within(pager.width)
-  claim @is_within(pager.width)
+  proved require is_sound(self, pager.width)
+  claim is_sound(self, pager.width)
+  proved require unsaved(self) <= pager.free_pages()
+  claim pager.free_pages() - unsaved(self) == (old pager).free_pages() - unsaved(old self)
+  claim unsaved(self) <= if succeeds { 0 } else { unsaved(old self) }
 
   if @saved is some(link) { return link }
 
   if @level > 0 {
-    for edit entry in @entries { entry.save(@level - 1, edit pager) }
+    for at in 0..@entries.size {
+      invariant @entries.size == (old @entries).size and unsaved(self) <= unsaved(old self)
+      invariant every entry in @entries { is_sound_in(entry, @level - 1, pager.width) }
+      invariant every done in 0..at { unsaved_in(@entries[done]) == 0 }
+      invariant pager.free_pages() - unsaved(self) == (old pager).free_pages() - unsaved(old self)
+
+      prove unsaved_in(@entries[at]) <= unsaved_below(@entries)
+      @entries[at].save(@level - 1, edit pager)
+    }
   }
 
   link = pager.write(self)
@@ -511,8 +615,11 @@ pub fn Node.save(edit self, edit pager: Pager) -> Link {
 fn Entry.save(edit self, level: Size, edit pager: Pager) {
   claim identical(@summary, old @summary)
 
-  proved require @child_is_within(level, pager.width)
-  claim @child_is_within(level, pager.width)
+  proved require is_sound_in(self, level, pager.width)
+  claim is_sound_in(self, level, pager.width)
+  proved require unsaved_in(self) <= pager.free_pages()
+  claim pager.free_pages() - unsaved_in(self) == (old pager).free_pages() - unsaved_in(old self)
+  claim unsaved_in(self) <= if succeeds { 0 } else { unsaved_in(old self) }
 
   if edit @below is :loaded(child) { _ = child.save(edit pager) }
 }

@@ -4,6 +4,7 @@
 // becomes free once the next save is safely on the disk.
 import crc
 import io
+import ./census { is_sound, unsaved }
 import ./layout { Layout, first_page_at }
 import ./node { Link, Node }
 import ./page
@@ -24,13 +25,13 @@ pub Damage is Shown {
 pub type Pager {
   pub readonly file: io.File,
   pub readonly layout: Layout,
-  pub readonly width: Width,      // the limit, which each cluster that's read has to be within
-  pub readonly leaves: Size = 0,  // in both trees
-  pub readonly cached: Size = 0,  // the nodes that were read or made since the cache was emptied
-  changed: Size = 0,              // at least the number of pages that the next save will write
-  end: Size = 0,                  // the pages from here on are free
-  free: List<u32> = [],           // the other free pages
-  released: List<u32> = [],       // free after the next save
+  pub readonly width: Width,       // the limit, which each cluster that's read has to be within
+  pub readonly leaves: Size = 0,   // in both trees
+  pub readonly cached: Size = 0,   // the nodes that were read or made since the cache was emptied
+  pub readonly changed: Size = 0,  // at least the number of pages that the next save will write
+  end: Size = 0,                   // the pages from here on are free
+  free: List<u32> = [],            // the other free pages
+  released: List<u32> = [],        // free after the next save
 }
   claim @end <= @layout.page_count()
   claim every number in @free { number < @end }
@@ -67,7 +68,7 @@ pub fn Pager.trim(self) {
 }
 
 pub fn Pager.read(self, link: Link) -> Node {
-  claim if succeeds { result.is_within(@width) }
+  claim if succeeds { is_sound(result, @width) and unsaved(result) == 0 }
 
   damage = Damage.bad_page(link.page)
   bytes = @file.read_exact(@layout.offset(link.page), @layout.page_bytes) else fail damage
@@ -88,22 +89,23 @@ pub fn Pager.write(edit self, node: Node) -> Link {
 
   proved require node.is_within(@width)
 
-  number = @allocate()
+  // Every caller has to prove that there's one.
+  proved require @free_pages() > 0
+  require @free_pages() > 0
+  claim @free_pages() == (old self).free_pages() - Int(succeeds)
+
+  number = @free.last() else u32(@end)
   bytes = page.encode(node, @layout)
   @file.write_at(@layout.offset(number), bytes)
+  if @free.pop() is none { @end += 1 }
   Link { page: number, checksum: crc.crc32c(0, bytes) }
 }
 
-fn Pager.allocate(edit self) -> u32 {
-  if @free.pop() is some(number) { return number }
-  if @end >= @layout.page_count() { panic("a step is only taken if there's room to save it") }
-  @end += 1
-  u32(@end - 1)
-}
+pub fn Pager.free_pages(self) -> Int { @free.size + @layout.page_count() - @end }
 
 // Whether the changes so far, and those of one more step, would fit in the free pages.
 pub fn Pager.has_room_for_step(self) -> Bool {
-  @changed + @layout.max_step_pages() <= @free.size + @layout.page_count() - @end
+  @changed + @layout.max_step_pages() <= @free_pages()
 }
 
 pub fn Pager.note_new(edit self, level: Size) {

@@ -35,7 +35,10 @@ pub type Store {
   is_saved: Bool = true,
 }
   // No cluster is ever wider than the limit, even in the middle of a rebuild.
-  claim @tree.is_within(@pager.width) and @old_tree.is_within(@pager.width)
+  claim @tree.is_sound(@pager.width) and @old_tree.is_sound(@pager.width)
+  // There's always a free page for each node that a save has to write.
+  claim @tree.unsaved() + @old_tree.unsaved() <= min(@pager.changed, @pager.free_pages())
+  claim if @is_saved { @tree.unsaved() + @old_tree.unsaved() == 0 }
 
 // What the store's clusters hold together of one count, sum or sum of squares.
 pub spec fn Store.amount(self, which: Part) -> Int { @tree.amount(which) + @old_tree.amount(which) }
@@ -134,6 +137,8 @@ pub fn Store.absorb(edit self, amounts: [Amount], progress: Progress) {
   // This ends because each rebuild raises the width, and in the end any cluster can be joined.
   basket = Summary.of_basket(amounts)
   loop {
+    invariant @pager.width >= old @pager.width
+
     @finish_rebuild()
     if @try_to_add(basket) { break }
     @start_rebuild()
@@ -170,6 +175,7 @@ fn Store.start_rebuild(edit self) {
 
   claim if succeeds { 32 * @pager.width.units > 33 * (old @pager.width).units }
   claim every which: Part { @amount(which) == (old self).amount(which) }
+  claim @pager.width >= old @pager.width
 
   width = widening.next_width(@tree, @pager.width, @pager)
   proof stays_within(@tree.root, @pager.width, width)
@@ -203,6 +209,8 @@ pub fn Store.advance(edit self, progress: Progress) {
 fn Store.prepare_step(edit self) {
   claim every which: Part { @amount(which) == (old self).amount(which) }
 
+  claim if succeeds { @has_room_for_step() and not @is_saved }
+
   is_cache_full = @pager.cached * @pager.layout.page_bytes > @cache_bytes
   if is_cache_full or not @pager.has_room_for_step() { @save() }
   if is_cache_full {
@@ -211,12 +219,22 @@ fn Store.prepare_step(edit self) {
     @pager.note_cache_emptied()
   }
 
+  // Only a file that this program didn't write can hold a tree that leaves no room after a save.
+  if not @has_room_for_step() { fail Damage.bad_tree("it's over its allowance") }
   @is_saved = false
+}
+
+fn Store.has_room_for_step(self) -> Bool {
+  @pager.has_room_for_step()
+    and max(@tree.root.level, @old_tree.root.level) <= @pager.layout.max_root_level()
 }
 
 // Makes all the changes so far durable. After it fails, the store has to be opened again.
 pub fn Store.save(edit self) {
   claim every which: Part { @amount(which) == (old self).amount(which) }
+
+  // No changed node is left out.
+  claim if succeeds { @tree.unsaved() + @old_tree.unsaved() == 0 }
 
   if @is_saved { return }
 

@@ -146,6 +146,16 @@ test "a rebuild that merges nothing and has no leaf to spare still fits" {
   expect store.clusters().size == store.baskets
 }
 
+test "a tree that leaves too few free pages for a step is damage, and nothing is written" {
+  create("store", tiny_layout(20), 0)
+  var store = open_to_write("store")
+  before = Fs.files["store"]
+  used = 21 - store.pager.layout.max_step_pages()
+  store.pager.set_used(List.filled_by(used, page => u32(page)), 0)
+  expect store.absorb([1, 2], Progress {}) fails Damage.bad_tree(_)
+  expect Fs.files["store"] == before
+}
+
 test "groups that are far apart stay apart" {
   create("store", tiny_layout(60), 0)
   var baskets = scattered(2000, 100)

@@ -1,4 +1,5 @@
 // A whole tree of clusters. Its root is always in memory, and is never a leaf.
+import ./census { is_noted, is_sound, is_sound_in, unsaved, unsaved_in }
 import ./node { Entry, Limits, Link, Node, held, split_if_overfull }
 import ./pager { Damage, Pager }
 import ./summary { Part, Summary, Width }
@@ -8,14 +9,19 @@ pub type Tree { pub readonly root: Node }
 
 pub spec fn Tree.amount(self, which: Part) -> Int { held(@root.entries, which) }
 
-pub spec fn Tree.is_within(self, limit: Width) -> Bool {
-  @root.level > 0 and @root.is_within(limit)
+pub spec fn Tree.is_sound(self, limit: Width) -> Bool { @root.level > 0 and is_sound(@root, limit) }
+
+pub spec fn Tree.unsaved(self) -> Int {
+  if @root.entries.is_empty() { 0 } else { unsaved(@root) }
 }
+
+// Adding to the tree can change a path, split each node on it, and make a new root.
+pub spec fn Tree.most_unsaved_by_step(self) -> Int { 2 * (@root.level + 1) + 1 }
 
 pub fn Tree.empty() -> Tree { Tree { root: Node { level: 1, entries: [] } } }
 
 pub fn Tree.open(root: Link?, pager: Pager) -> Tree {
-  claim if succeeds { result.is_within(pager.width) }
+  claim if succeeds { result.is_sound(pager.width) and result.unsaved() == 0 }
 
   link = root else return Tree.empty()
   node = pager.read(link)
@@ -40,8 +46,11 @@ pub fn Tree.insert(edit self, cluster: Summary, limits: Limits, edit pager: Page
   claim if succeeds and not (old self).is_empty() { node.place called }
 
   proved require limits.width == pager.width and cluster.is_within(pager.width)
-  proved require @is_within(pager.width)
-  claim @is_within(pager.width)
+  proved require @is_sound(pager.width)
+  claim @is_sound(pager.width)
+  spec most = if succeeds and result { (old self).most_unsaved_by_step() } else { 0 }
+  claim is_noted(@unsaved() - (old self).unsaved(), most, old pager, pager)
+  claim if fails or not result { @root.level == old @root.level }
 
   if @is_empty() {
     if pager.leaves >= limits.leaves { return false }
@@ -63,8 +72,21 @@ pub fn Tree.graft(edit self, take leaf: Entry, edit pager: Pager) {
       == (old self).amount(which) + if succeeds { (old leaf).summary.amount(which) } else { 0 }
   }
 
-  proved require @is_within(pager.width) and leaf.child_is_within(0, pager.width)
-  claim @is_within(pager.width)
+  proved require @is_sound(pager.width) and is_sound_in(leaf, 0, pager.width)
+  claim @is_sound(pager.width)
+  claim if fails {
+    is_noted(@unsaved() - (old self).unsaved(), 0, old pager, pager)
+      and @root.level == old @root.level
+  }
+
+  claim if succeeds {
+    is_noted(
+      @unsaved() - (old self).unsaved() - unsaved_in(old leaf),
+      (old self).most_unsaved_by_step(),
+      old pager,
+      pager,
+    )
+  }
 
   if @is_empty() { return @plant(leaf, edit pager) }
 
@@ -80,8 +102,14 @@ pub fn Tree.move_last(edit self, edit into: Tree, width: Width, edit pager: Page
     @amount(which) + into.amount(which) == (old self).amount(which) + (old into).amount(which)
   }
 
-  proved require width == pager.width and @is_within(width) and into.is_within(width)
-  claim @is_within(width) and into.is_within(width)
+  proved require width == pager.width and @is_sound(width) and into.is_sound(width)
+  claim @is_sound(width) and into.is_sound(width)
+  claim is_noted(
+    @unsaved() + into.unsaved() - (old self).unsaved() - (old into).unsaved(),
+    old @root.level + 1 + (old into).most_unsaved_by_step(),
+    old pager,
+    pager,
+  )
 
   _ = @root.move_last(edit into, Limits { width, leaves: pager.layout.max_leaves }, edit pager)
 }
@@ -95,8 +123,10 @@ fn Tree.plant(edit self, take leaf: Entry, edit pager: Pager) {
 fn Tree.grow_if_overfull(edit self, edit pager: Pager) {
   claim every which: Part { @amount(which) == (old self).amount(which) }
 
-  proved require @is_within(pager.width)
-  claim @is_within(pager.width)
+  proved require @is_sound(pager.width)
+  claim @is_sound(pager.width)
+  proved require @root.saved is none
+  claim is_noted(@unsaved() - (old self).unsaved(), 2, old pager, pager)
 
   if @root.entries.size <= pager.layout.capacity() { return }
 
@@ -109,7 +139,7 @@ fn Tree.grow_if_overfull(edit self, edit pager: Pager) {
 
 // Calls `visit` with the clusters of each leaf.
 pub fn Tree.each_leaf(self, pager: Pager, visit: fn([Entry])) {
-  proved require @is_within(pager.width)
+  proved require @is_sound(pager.width)
 
   @root.walk(0, pager, node => if node.level == 0 { visit(node.entries) })
 }
@@ -119,7 +149,7 @@ pub data Usage { pages: List<u32> = [], leaves: Size = 0, baskets: i128 = 0 }
 
 // This reads the branches of a tree that was just opened, but not its leaves.
 pub fn Tree.add_usage(self, edit usage: Usage, pager: Pager) {
-  proved require @is_within(pager.width)
+  proved require @is_sound(pager.width)
 
   if @root.saved is some(link) { usage.pages.push(link.page) }
   @root.walk(1, pager, node => {
@@ -137,8 +167,11 @@ pub fn Tree.add_usage(self, edit usage: Usage, pager: Pager) {
 pub fn Tree.save(edit self, edit pager: Pager) -> Link? {
   claim every which: Part { @amount(which) == (old self).amount(which) }
 
-  proved require @is_within(pager.width)
-  claim @is_within(pager.width)
+  proved require @is_sound(pager.width)
+  claim @is_sound(pager.width)
+  proved require @unsaved() <= pager.free_pages()
+  claim pager.free_pages() - @unsaved() == (old pager).free_pages() - (old self).unsaved()
+  claim @unsaved() <= if succeeds { 0 } else { (old self).unsaved() }
 
   if @is_empty() { none } else { @root.save(edit pager) }
 }
@@ -148,8 +181,10 @@ pub fn Tree.unload(edit self) {
   claim every which: Part { @amount(which) == (old self).amount(which) }
 
   claim every limit: Width {
-    if (old self).is_within(limit) { @is_within(limit) }
+    if (old self).is_sound(limit) { @is_sound(limit) }
   }
+
+  claim @unsaved() <= (old self).unsaved()
 
   for edit entry in @root.entries { entry.unload() }
 }

@@ -10,7 +10,7 @@ import ./tree { Tree }
 pub fn next_width(tree: Tree, width: Width, pager: Pager) -> Width {
   claim if succeeds { 32 * result.units > 33 * width.units }
 
-  proved require tree.is_within(pager.width)
+  proved require tree.is_sound(pager.width)
 
   var medians = List<F64>()
   tree.each_leaf(pager, leaf => if leaf.size > 1 { medians.push(median(narrowest_joins(leaf))) })
