@@ -72,6 +72,8 @@ pub fn entry_bytes(columns: Columns) -> Int { entry_head_bytes + columns * colum
 
 // Whether a store can work in this layout. One that's read from a file has to be asked.
 pub fn Layout.is_sound(self) -> Bool {
+  claim if result { @is_roomy() }
+
   page_head_bytes + 4 * entry_bytes(@columns) <= @page_bytes and @max_leaves >= 3 and @has_room(0)
 }
 
@@ -95,8 +97,12 @@ pub fn Layout.leaves_for_baskets(self) -> Int { @max_leaves - @max_leaves.ceil_d
 
 // Leaves are at level 0, and a root is never a leaf.
 pub fn Layout.max_root_level(self) -> Int {
+  claim result == @top_level()
+
   var level = 1, least_leaves = 2 * @min_fill()
   while least_leaves <= @max_leaves {
+    invariant least_leaves > 0 and @top_level() == level + @levels_from(least_leaves)
+
     level += 1
     least_leaves *= @min_fill()
   }
@@ -107,8 +113,12 @@ pub fn Layout.max_root_level(self) -> Int {
 // The most pages that the two trees of a rebuild take together. In each, only one branch on a level
 // can have fewer than `min_fill` entries.
 pub fn Layout.max_tree_pages(self) -> Int {
+  claim result == @most_pages(@top_level())
+
   var pages: Int = @max_leaves, full_branches: Int = @max_leaves
-  for _ in 0..@max_root_level() {
+  for _level in 0..@max_root_level() {
+    invariant pages == @most_pages(_level) and full_branches == @most_full_nodes(_level)
+
     full_branches /= @min_fill()
     pages += full_branches + 2
   }
@@ -119,3 +129,35 @@ pub fn Layout.max_tree_pages(self) -> Int {
 // The most nodes that one step changes or adds: a path in the old tree, a path in the new one, a
 // split of each node on that path, and a new root.
 pub fn Layout.max_step_pages(self) -> Int { 3 * (@max_root_level() + 1) + 1 }
+
+// The same numbers for proofs, which need a value even for a layout that isn't sound. room.stet
+// proves that they're enough for any trees.
+pub spec fn Layout.most_entries(self) -> Int {
+  (@page_bytes - page_head_bytes) / entry_bytes(@columns)
+}
+
+pub spec fn Layout.least_entries(self) -> Int { max((@most_entries() + 1) * 2 / 5, 2) }
+
+pub spec fn Layout.top_level(self) -> Int { 1 + @levels_from(2 * @least_entries()) }
+
+// How many times this many leaves can be multiplied by a branch's least entries, until it's too
+// many.
+pub spec fn Layout.levels_from(self, leaves: Int) -> Int {
+  decreases max(@max_leaves + 1 - leaves, 0)
+
+  claim 0 <= result <= max(@max_leaves + 1 - leaves, 0)
+
+  if 0 < leaves <= @max_leaves { 1 + @levels_from(leaves * @least_entries()) } else { 0 }
+}
+
+pub spec fn Layout.most_pages(self, level: Int) -> Int {
+  if level <= 0 { @max_leaves } else { @most_pages(level - 1) + @most_full_nodes(level) + 2 }
+}
+
+pub spec fn Layout.most_full_nodes(self, level: Int) -> Int {
+  if level <= 0 { @max_leaves } else { @most_full_nodes(level - 1) / @least_entries() }
+}
+
+pub spec fn Layout.is_roomy(self) -> Bool {
+  @most_pages(@top_level()) + 3 * (@top_level() + 1) + 1 <= @page_count()
+}
