@@ -46,6 +46,8 @@ pub fn encode(header: Header) -> List<u8> {
 
 // Returns none if the block is torn or damaged.
 pub fn decode(block: [u8]) -> Header? {
+  claim if result is some(header) { header.layout.is_roomy() }
+
   if not block.starts_with(magic) { return none }
   body = try block.slice(body_at, body_at + Int(try block.le32(8)))
   if block.le32(12) != crc.crc32c(0, body) { return none }

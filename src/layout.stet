@@ -159,5 +159,5 @@ pub spec fn Layout.most_full_nodes(self, level: Int) -> Int {
 }
 
 pub spec fn Layout.is_roomy(self) -> Bool {
-  @most_pages(@top_level()) + 3 * (@top_level() + 1) + 1 <= @page_count()
+  @most_entries() >= 4 and @most_pages(@top_level()) + 3 * (@top_level() + 1) + 1 <= @page_count()
 }

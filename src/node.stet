@@ -2,8 +2,13 @@
 // first needed.
 import bytes { Bytes }
 import ./census { is_noted, is_sound, is_sound_in, unsaved, unsaved_below, unsaved_in }
+import ./layout { Layout }
 import ./nearness { compare_exactly, is_nearer, margin_is_enough, with_margin }
 import ./pager { Damage, Pager }
+import ./room {
+  Kind, changes_one, is_counted, has_grown, is_as_filled, is_filled, is_filled_in, leaves_due,
+  may_taper, nodes, nodes_below, nodes_in,
+}
 import ./summary { Part, Summary, Width, fit_together }
 import ./tree { Tree }
 
@@ -238,6 +243,7 @@ pub fn Node.insert(edit self, cluster: Summary, limits: Limits, edit pager: Page
   claim before place(_, placed, width, _) { identical(placed, cluster) and width == limits.width }
   claim if succeeds { place called }
 
+  // No cluster gets too wide, and the pager is told of each node that changes (census.stet).
   proved require limits.width == pager.width and cluster.is_within(pager.width)
   proved require is_sound(self, pager.width)
   claim is_sound(self, pager.width)
@@ -245,12 +251,24 @@ pub fn Node.insert(edit self, cluster: Summary, limits: Limits, edit pager: Page
   claim is_noted(unsaved(self) - unsaved(old self), most, old pager, pager)
   claim if succeeds and result { @saved is none }
 
+  // The branches stay filled, and the leaves stay within their limit (room.stet).
+  claim if is_filled(old self, pager.layout, false)
+      and old @entries.size <= pager.layout.most_entries() {
+    succeeds
+      and has_grown(old self, self, none, old pager, pager)
+      and leaves_due(self, pager) <= max(old pager.leaves, limits.leaves)
+      and (result or @entries.size == old @entries.size and pager.leaves == old pager.leaves)
+  }
+
   if @level == 0 {
     has_room = @entries.size < pager.layout.capacity() or pager.leaves < limits.leaves
     if not place(edit @entries, cluster, limits.width, has_room) { return false }
   } else {
     at = nearest(@entries, cluster)
     if not @entries[at].insert(cluster, @level - 1, limits, edit pager) { return false }
+
+    // This step keeps the proof quick.
+    proof changes_one(old @entries, @entries, at)
     split_if_overfull(edit @entries, at, edit pager)
   }
 
@@ -279,6 +297,14 @@ fn Entry.insert(
   spec most = if succeeds and result { 2 * level + 1 } else { 0 }
   claim is_noted(unsaved_in(self) - unsaved_in(old self), most, old pager, pager)
   claim if succeeds and result { @has_unsaved_child() }
+
+  claim if is_filled_in(old self, level, pager.layout, false) and old @below is :loaded(was) {
+    succeeds
+      and @below is :loaded(now)
+      and has_grown(was, now, none, old pager, pager)
+      and leaves_due(now, pager) <= max(old pager.leaves, limits.leaves)
+      and (result or now.entries.size == was.entries.size and pager.leaves == old pager.leaves)
+  }
 
   @load(level, edit pager)
   :loaded(child) = edit @below else panic("it was just loaded")
@@ -312,11 +338,20 @@ pub fn Node.graft(edit self, take leaf: Entry, edit pager: Pager) {
       )
   }
 
+  claim pager.leaves == old pager.leaves
+  claim if is_filled(old self, pager.layout, false)
+      and is_filled_in(old leaf, 0, pager.layout, false) {
+    succeeds and has_grown(old self, self, old leaf, old pager, pager)
+  }
+
   if @level == 1 {
     @entries.push(leaf)
   } else {
     at = nearest(@entries, leaf.summary)
     @entries[at].graft(leaf, @level - 1, edit pager)
+
+    // This step keeps the proof quick.
+    proof changes_one(old @entries, @entries, at)
     split_if_overfull(edit @entries, at, edit pager)
   }
 
@@ -347,6 +382,13 @@ fn Entry.graft(edit self, take leaf: Entry, level: Size, edit pager: Pager) {
       )
   }
 
+  claim pager.leaves == old pager.leaves
+  claim if is_filled_in(old self, level, pager.layout, false)
+      and is_filled_in(old leaf, 0, pager.layout, false)
+      and old @below is :loaded(was) {
+    succeeds and @below is :loaded(now) and has_grown(was, now, old leaf, old pager, pager)
+  }
+
   @load(level, edit pager)
   :loaded(child) = edit @below else panic("it was just loaded")
   added = leaf.summary
@@ -374,7 +416,10 @@ pub fn Node.move_last(edit self, edit into: Tree, limits: Limits, edit pager: Pa
   proved require limits.width == pager.width
   proved require is_sound(self, pager.width) and into.is_sound(pager.width)
   claim is_sound(self, pager.width) and into.is_sound(pager.width)
-  claim if succeeds and not result { @level == 0 }
+  claim if succeeds {
+    if result { @saved is none } else { @level == 0 }
+  }
+
   spec most = if succeeds and result {
     (old @level) + 1 + (old into).most_unsaved_by_step()
   } else {
@@ -391,6 +436,22 @@ pub fn Node.move_last(edit self, edit into: Tree, limits: Limits, edit pager: Pa
     unsaved(self) <= unsaved(old self) and into.root.level == old into.root.level
   }
 
+  claim if is_filled(old self, pager.layout, true) and (old into).is_filled(pager.layout, false) {
+    succeeds
+      and is_filled(self, pager.layout, true)
+      and into.is_filled(pager.layout, false)
+      and old @entries.size - Int(result) <= @entries.size <= old @entries.size
+      and pager.leaves <= max(old pager.leaves, limits.leaves)
+      and is_counted(
+        old pager,
+        pager,
+        kind => nodes(self, kind)
+          + into.nodes(kind)
+          - nodes(old self, kind)
+          - (old into).nodes(kind),
+      )
+  }
+
   last = @entries.size - 1
   if @level == 0 {
     if not into.insert(@entries[last].summary, limits, edit pager) { return false }
@@ -398,14 +459,17 @@ pub fn Node.move_last(edit self, edit into: Tree, limits: Limits, edit pager: Pa
   } else {
     match @entries[last].move_last(edit into, @level - 1, limits, edit pager) {
       :moved => {}
-      :emptied => {
-        @entries.truncate(last)
-        pager.note_emptied(@level - 1)
-      }
+      :emptied => @entries.truncate(last)
       :refused => {
         into.graft(@entries[last], edit pager)
         @entries.truncate(last)
       }
+    }
+
+    proof if @entries.last() is some(next)
+        and next.below is :loaded(child)
+        and is_filled(child, pager.layout, false) {
+      may_taper(child, pager.layout)
     }
   }
 
@@ -454,11 +518,29 @@ fn Entry.move_last(
     unsaved_in(self) <= unsaved_in(old self) and into.root.level == old into.root.level
   }
 
+  claim if is_filled_in(old self, level, pager.layout, true)
+      and (old into).is_filled(pager.layout, false) {
+    succeeds
+      and (result is :emptied or is_filled_in(self, level, pager.layout, true))
+      and into.is_filled(pager.layout, false)
+      and (result is not :emptied or @below is :nothing)
+      and pager.leaves <= max(old pager.leaves, limits.leaves)
+      and is_counted(
+        old pager,
+        pager,
+        kind => nodes_in(self, kind)
+          + into.nodes(kind)
+          - nodes_in(old self, kind)
+          - (old into).nodes(kind),
+      )
+  }
+
   @load(level, edit pager)
   :loaded(child) = edit @below else panic("it was just loaded")
   if not child.move_last(edit into, limits, edit pager) { return :refused }
   if child.entries.is_empty() {
     @below = :nothing
+    pager.note_emptied(level)
     return :emptied
   }
 
@@ -481,17 +563,37 @@ pub fn split_if_overfull(edit entries: List<Entry>, at: Size, edit pager: Pager)
   proved require at < entries.size and entries[at].has_unsaved_child()
   claim is_noted(unsaved_below(entries) - unsaved_below(old entries), 1, old pager, pager)
 
+  // A child that's one over gives two that are filled, and the pager keeps count.
+  claim is_counted(
+    old pager,
+    pager,
+    kind => nodes_below(entries, kind) - nodes_below(old entries, kind),
+  )
+  claim if (old entries)[at].below is :loaded(child) {
+    excess = child.entries.size - pager.layout.most_entries()
+    pager.leaves == leaves_due(child, old pager)
+      and (if excess > 0 {
+        entries.size == (old entries).size + 1
+      } else {
+        identical(entries, old entries)
+      })
+      and if excess == 1 and is_filled(child, pager.layout, false) {
+        is_filled_in(entries[at], child.level, pager.layout, false)
+          and is_filled_in(entries[entries.size - 1], child.level, pager.layout, false)
+      }
+  }
+
   :loaded(seen) = entries[at].below else return
   if seen.entries.size <= pager.layout.capacity() { return }
 
   pager.note_new(seen.level)
-  (first, second) = entries.remove(at).split(pager.layout.min_fill())
+  (first, second) = entries.remove(at).split(pager.layout)
   entries.insert(at, first)
   prove identical(entries, (old entries).with_item_at(at, entries[at]))
   entries.push(second)
 }
 
-fn Entry.split(take self, min_fill: Int) -> (Entry, Entry) {
+fn Entry.split(take self, layout: Layout) -> (Entry, Entry) {
   proved require @has_unsaved_child()
 
   claim every which: Part {
@@ -507,9 +609,22 @@ fn Entry.split(take self, min_fill: Int) -> (Entry, Entry) {
     }
   }
 
+  claim if old @below is :loaded(child) {
+    nodes_in(result.0, :saved) + nodes_in(result.1, :saved) == nodes(child, :saved)
+      and nodes_in(result.0, :at(0)) + nodes_in(result.1, :at(0))
+        == nodes(child, :at(0)) + Int(child.level == 0)
+  }
+
+  claim if old @below is :loaded(child)
+      and child.entries.size == layout.most_entries() + 1
+      and is_filled(child, layout, false) {
+    is_filled_in(result.0, child.level, layout, false)
+      and is_filled_in(result.1, child.level, layout, false)
+  }
+
   :loaded(child) = take @below else panic("only a child in memory can be overfull")
   level = child.level
-  (first, second) = divide(take child.entries, min_fill)
+  (first, second) = divide(take child.entries, layout.min_fill())
   (Entry.of_node(Node { level, entries: first }), Entry.of_node(Node { level, entries: second }))
 }
 
@@ -522,11 +637,24 @@ fn divide(take entries: List<Entry>, min_fill: Int) -> (List<Entry>, List<Entry>
 
   claim is_permutation(result.0 + result.1, old entries)
   claim unsaved_below(result.0) + unsaved_below(result.1) == unsaved_below(old entries)
+  claim every kind: Kind {
+    nodes_below(result.0, kind) + nodes_below(result.1, kind) == nodes_below(old entries, kind)
+  }
+
+  claim result.0.size >= min_fill and result.1.size >= min_fill
 
   one = farthest(entries, entries[0].summary)
   other = farthest(entries, one)
   var first = entries
   first.sort_by(entry => entry.summary.distance(one) - entry.summary.distance(other))
+
+  // These steps keep the proof quick.
+  proof {
+    permutation_sum(first, old entries, entry => unsaved_in(entry))
+    prove every kind: Kind { nodes_below(first, kind) == nodes_below(old entries, kind) } by {
+      permutation_sum(first, old entries, entry => nodes_in(entry, kind))
+    }
+  }
 
   nearer = first.count(entry => entry.summary.distance(one) < entry.summary.distance(other))
   second = first.split_off(nearer.clamp(min_fill, first.size - min_fill))
@@ -544,6 +672,7 @@ fn Entry.load(edit self, level: Size, edit pager: Pager) {
 
   claim if is_sound_in(old self, level, pager.width) { is_sound_in(self, level, pager.width) }
   claim unsaved_in(self) == unsaved_in(old self)
+  claim if old @below is :loaded(_) { succeeds and identical(self, old self) }
 
   :stored(link) = @below else return
   @below = :loaded(read_child(@summary, link, level, pager))
@@ -592,6 +721,7 @@ pub fn Node.save(edit self, edit pager: Pager) -> Link {
   proved require unsaved(self) <= pager.free_pages()
   claim pager.free_pages() - unsaved(self) == (old pager).free_pages() - unsaved(old self)
   claim unsaved(self) <= if succeeds { 0 } else { unsaved(old self) }
+  claim is_as_filled(old self, self, old pager, pager)
 
   if @saved is some(link) { return link }
 
@@ -599,6 +729,7 @@ pub fn Node.save(edit self, edit pager: Pager) -> Link {
     for at in 0..@entries.size {
       invariant @entries.size == (old @entries).size and unsaved(self) <= unsaved(old self)
       invariant every entry in @entries { is_sound_in(entry, @level - 1, pager.width) }
+      invariant is_as_filled(old self, self, old pager, pager)
       invariant every done in 0..at { unsaved_in(@entries[done]) == 0 }
       invariant pager.free_pages() - unsaved(self) == (old pager).free_pages() - unsaved(old self)
 
@@ -620,6 +751,11 @@ fn Entry.save(edit self, level: Size, edit pager: Pager) {
   proved require unsaved_in(self) <= pager.free_pages()
   claim pager.free_pages() - unsaved_in(self) == (old pager).free_pages() - unsaved_in(old self)
   claim unsaved_in(self) <= if succeeds { 0 } else { unsaved_in(old self) }
+  claim if old @below is :loaded(was) {
+    @below is :loaded(now) and is_as_filled(was, now, old pager, pager)
+  } else {
+    identical(self, old self) and pager.used_pages() == (old pager).used_pages()
+  }
 
   if edit @below is :loaded(child) { _ = child.save(edit pager) }
 }

@@ -93,6 +93,7 @@ pub fn Pager.write(edit self, node: Node) -> Link {
   proved require @free_pages() > 0
   require @free_pages() > 0
   claim @free_pages() == (old self).free_pages() - Int(succeeds)
+  claim @used_pages() == (old self).used_pages() + Int(succeeds)
 
   number = @free.last() else u32(@end)
   bytes = page.encode(node, @layout)
@@ -100,6 +101,11 @@ pub fn Pager.write(edit self, node: Node) -> Link {
   if @free.pop() is none { @end += 1 }
   Link { page: number, checksum: crc.crc32c(0, bytes) }
 }
+
+// The pages that hold a node which hasn't changed since it was saved.
+pub spec fn Pager.used_pages(self) -> Int { @end - @free.size - @released.size }
+
+pub spec fn Pager.released_pages(self) -> Int { @released.size }
 
 pub fn Pager.free_pages(self) -> Int { @free.size + @layout.page_count() - @end }
 

@@ -4,6 +4,7 @@
 // too. These terms only describe trees that are wholly in memory.
 import ./layout { Layout }
 import ./node { Entry, Node }
+import ./pager { Pager }
 
 // Whether all the nodes below this one are in memory and fit a page, and each branch among them has
 // at least `min_fill` entries. A rebuild's old tree `tapers`: its last path may have fewer.
@@ -46,6 +47,51 @@ pub spec fn nodes_in(entry: Entry, kind: Kind) -> Int {
   claim result >= 0
 
   if entry.below is :loaded(child) { nodes(child, kind) } else { 0 }
+}
+
+// Whether the pager's counts rose by just the nodes that were `added`.
+pub spec fn is_counted(before: Pager, after: Pager, added: fn(Kind) -> Int) -> Bool {
+  added(:at(0)) == after.leaves - before.leaves
+    and added(:saved) == after.used_pages() - before.used_pages()
+}
+
+// Whether a node that has been added to is still filled, and the pager has kept count. `grafted` is
+// the leaf that it was given, if any, which was counted already.
+pub spec fn has_grown(was: Node, now: Node, grafted: Entry?, before: Pager, after: Pager) -> Bool {
+  now.level == was.level
+    and is_filled(now, after.layout, false)
+    and was.entries.size <= now.entries.size <= was.entries.size + 1
+    and is_counted(
+      before,
+      after,
+      kind => nodes(now, kind)
+        - nodes(was, kind)
+        - if grafted is some(leaf) { nodes_in(leaf, kind) } else { 0 },
+    )
+}
+
+// Whether a save has left a node as filled as it was, and the pager has kept count.
+pub spec fn is_as_filled(was: Node, now: Node, before: Pager, after: Pager) -> Bool {
+  now.level == was.level
+    and now.entries.size == was.entries.size
+    and (every tapers: Bool {
+      not is_filled(was, after.layout, tapers) or is_filled(now, after.layout, tapers)
+    })
+    and is_counted(before, after, kind => nodes(now, kind) - nodes(was, kind))
+}
+
+// The leaves that there will be once this node has been split, if it needs that.
+pub spec fn leaves_due(node: Node, pager: Pager) -> Int {
+  pager.leaves + Int(node.level == 0 and node.entries.size > pager.layout.most_entries())
+}
+
+pub proof fn changes_one(was: [Entry], now: [Entry], at: Size) {
+  require at < was.size == now.size, identical(now, was.with_item_at(at, now[at]))
+
+  claim every kind: Kind {
+    nodes_below(now, kind) - nodes_in(now[at], kind)
+      == nodes_below(was, kind) - nodes_in(was[at], kind)
+  }
 }
 
 pub proof fn may_taper(node: Node, layout: Layout) {

@@ -11,6 +11,7 @@ import ./layout { Layout, block_bytes }
 import ./locks
 import ./node { Limits, stays_within }
 import ./pager { Damage, Pager }
+import ./room { height_fits, may_taper, trees_fit }
 import ./summary { Amount, Part, Summary, Width, basket_amount, max_count }
 import ./tree { Tree, Usage }
 import ./widening
@@ -33,12 +34,26 @@ pub type Store {
   old_tree: Tree,  // empty, except during a rebuild
   cache_bytes: Size,
   is_saved: Bool = true,
+  is_in_memory: ProofOnly<Bool>,  // It was opened empty, and the cache hasn't been emptied since.
 }
   // No cluster is ever wider than the limit, even in the middle of a rebuild.
   claim @tree.is_sound(@pager.width) and @old_tree.is_sound(@pager.width)
   // There's always a free page for each node that a save has to write.
   claim @tree.unsaved() + @old_tree.unsaved() <= min(@pager.changed, @pager.free_pages())
-  claim if @is_saved { @tree.unsaved() + @old_tree.unsaved() == 0 }
+  claim if @is_saved {
+    @tree.unsaved() + @old_tree.unsaved() == 0
+      and @pager.changed == 0
+      and @pager.released_pages() == 0
+  }
+  // The trees have the shape that the layout plans for, and the pager's counts of them are right.
+  claim if @is_in_memory {
+    @tree.is_filled(@pager.layout, false)
+      and @old_tree.is_filled(@pager.layout, true)
+      and @old_tree.root.level <= @pager.layout.top_level()
+      and @tree.nodes(:at(0)) + @old_tree.nodes(:at(0)) == @pager.leaves
+      and @tree.nodes(:saved) + @old_tree.nodes(:saved) == @pager.used_pages()
+      and @pager.leaves <= @pager.layout.max_leaves
+  }
 
 // What the store's clusters hold together of one count, sum or sum of squares.
 pub spec fn Store.amount(self, which: Part) -> Int { @tree.amount(which) + @old_tree.amount(which) }
@@ -76,6 +91,8 @@ type HeaderCopy = Int where 0 <= it <= 1
 
 // A save writes the first copy first, so that one is never the older.
 fn read_header(file: io.File) -> (Header, HeaderCopy) {
+  claim if succeeds { result.0.layout.is_roomy() }
+
   for number in 0..=1 {
     block = file.read_exact(number * block_bytes, block_bytes) else break
     if header.decode(block) is some(saved) { return (saved, number) }
@@ -97,6 +114,8 @@ fn write_header(file: io.File, saved: Header, first: HeaderCopy) {
 
 // The free pages aren't listed in the file. They're the ones that no branch links to.
 fn load(take file: io.File, saved: Header, cache_bytes: Size) -> Store {
+  proved require saved.layout.is_roomy()
+
   var pager = Pager(file, saved.layout, saved.width), usage = Usage {}
   tree = Tree.open(saved.tree, pager)
   old_tree = Tree.open(saved.old_tree, pager)
@@ -113,6 +132,7 @@ fn load(take file: io.File, saved: Header, cache_bytes: Size) -> Store {
     tree,
     old_tree,
     cache_bytes,
+    is_in_memory: proof_only(saved.tree is none and saved.old_tree is none),
   }
 }
 
@@ -179,6 +199,11 @@ fn Store.start_rebuild(edit self) {
 
   width = widening.next_width(@tree, @pager.width, @pager)
   proof stays_within(@tree.root, @pager.width, width)
+  proof if @is_in_memory {
+    height_fits(@tree.root, @pager.layout)
+    may_taper(@tree.root, @pager.layout)
+  }
+
   @pager.widen(width)
   @old_tree = replace(edit @tree, Tree.empty())
   @rebuilds += 1
@@ -211,12 +236,22 @@ fn Store.prepare_step(edit self) {
 
   claim if succeeds { @has_room_for_step() and not @is_saved }
 
+  // While the trees stay in memory, a save always leaves room for the next step.
+  claim if @is_in_memory { old @is_in_memory and not fails Damage }
+
   is_cache_full = @pager.cached * @pager.layout.page_bytes > @cache_bytes
   if is_cache_full or not @pager.has_room_for_step() { @save() }
   if is_cache_full {
     @tree.unload()
     @old_tree.unload()
     @pager.note_cache_emptied()
+    @is_in_memory = proof_only(false)
+  }
+
+  proof if @is_in_memory {
+    height_fits(@tree.root, @pager.layout)
+    may_taper(@tree.root, @pager.layout)
+    trees_fit(@tree.root, @old_tree.root, @pager.layout)
   }
 
   // Only a file that this program didn't write can hold a tree that leaves no room after a save.
@@ -235,6 +270,7 @@ pub fn Store.save(edit self) {
 
   // No changed node is left out.
   claim if succeeds { @tree.unsaved() + @old_tree.unsaved() == 0 }
+  claim if succeeds { @is_saved }
 
   if @is_saved { return }
 

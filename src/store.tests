@@ -79,6 +79,31 @@ test "the basket after the largest count is refused" {
   expect store.absorb([1, 2], Progress {}) fails TooManyBaskets {}
 }
 
+// What's proved of a store that stays in memory, for one that's just saved and may be on its pages:
+// the trees have the planned shape, the pager's counts are right, and there's room for a step.
+fn Store.expect_room(self) {
+  planned = @pager.layout
+  var pages = 0, leaves = 0
+  for tree in [@tree, @old_tree] {
+    if tree.is_empty() { continue }
+    var thin_levels = List<Int>()
+    tree.root.walk(0, @pager, node => {
+      pages += 1
+      if node.level == 0 {
+        leaves += 1
+      } else if node.entries.size < planned.min_fill() {
+        thin_levels.push(node.level)
+      }
+    })
+
+    expect Set.of(thin_levels).size == thin_levels.size
+  }
+
+  expect leaves == @pager.leaves and leaves <= planned.max_leaves
+  expect pages == planned.page_count() - @pager.free_pages() and pages <= planned.max_tree_pages()
+  expect @has_room_for_step()
+}
+
 // The saved store has just the baskets that it says it has read, and keeps to its limits.
 fn expect_sound(baskets: [[Amount; 2]]) {
   store = open_to_read("store")
@@ -86,6 +111,7 @@ fn expect_sound(baskets: [[Amount; 2]]) {
   expect totals_of_clusters(clusters) == totals_of_baskets(baskets[..store.progress.lines])
   expect clusters.all(cluster => model.of_summary(cluster).is_within(store.pager.width))
   expect Fs.files["store"].size <= store.pager.layout.allowance
+  store.expect_room()
 }
 
 type Pages = Int where 13 <= it <= 120
@@ -144,6 +170,21 @@ test "a rebuild that merges nothing and has no leaf to spare still fits" {
   }
 
   expect store.clusters().size == store.baskets
+}
+
+test "no page is lost track of, as the cache is emptied and the store is opened again" (
+  pages: Pages,
+  seed: u8,
+) {
+  create("store", tiny_layout(pages), 0)
+  for baskets in scattered(150, 10_000, seed).chunks(50) {
+    var store = open_to_write("store", Int(seed % 4) * 1000)
+    for basket in baskets {
+      store.absorb(basket, Progress {})
+      store.save()
+      store.expect_room()
+    }
+  }
 }
 
 test "a tree that leaves too few free pages for a step is damage, and nothing is written" {

@@ -1,7 +1,9 @@
 // A whole tree of clusters. Its root is always in memory, and is never a leaf.
 import ./census { is_noted, is_sound, is_sound_in, unsaved, unsaved_in }
 import ./node { Entry, Limits, Link, Node, held, split_if_overfull }
+import ./layout { Layout }
 import ./pager { Damage, Pager }
+import ./room { Kind, is_counted, is_as_filled, is_filled, is_filled_in, nodes_in, tree_nodes }
 import ./summary { Part, Summary, Width }
 
 // An empty tree's root has no entries, and takes no page.
@@ -18,10 +20,21 @@ pub spec fn Tree.unsaved(self) -> Int {
 // Adding to the tree can change a path, split each node on it, and make a new root.
 pub spec fn Tree.most_unsaved_by_step(self) -> Int { 2 * (@root.level + 1) + 1 }
 
+// Whether the tree is wholly in memory, and its branches are as full as the layout expects.
+pub spec fn Tree.is_filled(self, layout: Layout, tapers: Bool) -> Bool {
+  layout.is_roomy()
+    and is_filled(@root, layout, tapers)
+    and @root.entries.size <= layout.most_entries()
+    and (tapers or @root.level == 1 or @root.entries.size >= 2)
+}
+
+pub spec fn Tree.nodes(self, kind: Kind) -> Int { tree_nodes(@root, kind) }
+
 pub fn Tree.empty() -> Tree { Tree { root: Node { level: 1, entries: [] } } }
 
 pub fn Tree.open(root: Link?, pager: Pager) -> Tree {
   claim if succeeds { result.is_sound(pager.width) and result.unsaved() == 0 }
+  claim if root is none { succeeds and identical(result, Tree.empty()) }
 
   link = root else return Tree.empty()
   node = pager.read(link)
@@ -51,6 +64,13 @@ pub fn Tree.insert(edit self, cluster: Summary, limits: Limits, edit pager: Page
   spec most = if succeeds and result { (old self).most_unsaved_by_step() } else { 0 }
   claim is_noted(@unsaved() - (old self).unsaved(), most, old pager, pager)
   claim if fails or not result { @root.level == old @root.level }
+
+  claim if (old self).is_filled(pager.layout, false) {
+    succeeds
+      and @is_filled(pager.layout, false)
+      and pager.leaves <= max(old pager.leaves, limits.leaves)
+      and is_counted(old pager, pager, kind => @nodes(kind) - (old self).nodes(kind))
+  }
 
   if @is_empty() {
     if pager.leaves >= limits.leaves { return false }
@@ -88,6 +108,18 @@ pub fn Tree.graft(edit self, take leaf: Entry, edit pager: Pager) {
     )
   }
 
+  claim pager.leaves == old pager.leaves
+  claim if (old self).is_filled(pager.layout, false)
+      and is_filled_in(old leaf, 0, pager.layout, false) {
+    succeeds
+      and @is_filled(pager.layout, false)
+      and is_counted(
+        old pager,
+        pager,
+        kind => @nodes(kind) - (old self).nodes(kind) - nodes_in(old leaf, kind),
+      )
+  }
+
   if @is_empty() { return @plant(leaf, edit pager) }
 
   @root.graft(leaf, edit pager)
@@ -111,6 +143,19 @@ pub fn Tree.move_last(edit self, edit into: Tree, width: Width, edit pager: Page
     pager,
   )
 
+  claim if (old self).is_filled(pager.layout, true) and (old into).is_filled(pager.layout, false) {
+    succeeds
+      and @is_filled(pager.layout, true)
+      and into.is_filled(pager.layout, false)
+      and @root.level == old @root.level
+      and pager.leaves <= max(old pager.leaves, pager.layout.max_leaves)
+      and is_counted(
+        old pager,
+        pager,
+        kind => @nodes(kind) + into.nodes(kind) - (old self).nodes(kind) - (old into).nodes(kind),
+      )
+  }
+
   _ = @root.move_last(edit into, Limits { width, leaves: pager.layout.max_leaves }, edit pager)
 }
 
@@ -127,6 +172,15 @@ fn Tree.grow_if_overfull(edit self, edit pager: Pager) {
   claim @is_sound(pager.width)
   proved require @root.saved is none
   claim is_noted(@unsaved() - (old self).unsaved(), 2, old pager, pager)
+
+  claim pager.leaves == old pager.leaves
+  claim is_counted(old pager, pager, kind => @nodes(kind) - (old self).nodes(kind))
+  claim if pager.layout.is_roomy()
+      and is_filled(old @root, pager.layout, false)
+      and old @root.entries.size <= pager.layout.most_entries() + 1
+      and (old @root.level == 1 or old @root.entries.size >= 2) {
+    @is_filled(pager.layout, false)
+  }
 
   if @root.entries.size <= pager.layout.capacity() { return }
 
@@ -151,6 +205,9 @@ pub data Usage { pages: List<u32> = [], leaves: Size = 0, baskets: i128 = 0 }
 pub fn Tree.add_usage(self, edit usage: Usage, pager: Pager) {
   proved require @is_sound(pager.width)
 
+  claim if @is_empty() { identical(usage, old usage) }
+
+  if @is_empty() { return }
   if @root.saved is some(link) { usage.pages.push(link.page) }
   @root.walk(1, pager, node => {
     for entry in node.entries {
@@ -172,6 +229,8 @@ pub fn Tree.save(edit self, edit pager: Pager) -> Link? {
   proved require @unsaved() <= pager.free_pages()
   claim pager.free_pages() - @unsaved() == (old pager).free_pages() - (old self).unsaved()
   claim @unsaved() <= if succeeds { 0 } else { (old self).unsaved() }
+  claim is_as_filled(old @root, @root, old pager, pager)
+  claim if (old self).is_empty() { pager.used_pages() == (old pager).used_pages() }
 
   if @is_empty() { none } else { @root.save(edit pager) }
 }
