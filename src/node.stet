@@ -1,14 +1,16 @@
 // A node of the tree, as it's held in memory. Its children are read from their pages when they're
 // first needed.
 import bytes { Bytes }
-import ./census { is_noted, is_sound, is_sound_in, unsaved, unsaved_below, unsaved_in }
+import ./census {
+  has_unsaved_child, is_noted, is_sound, is_sound_in, unsaved, unsaved_below, unsaved_in,
+}
 import ./layout { Layout }
-import ./nearness { compare_exactly, is_nearer, margin_is_enough, with_margin }
 import ./pager { Damage, Pager }
 import ./room {
-  Kind, changes_one, is_counted, has_grown, is_as_filled, is_filled, is_filled_in, leaves_due,
+  Kind, changes_one, has_grown, is_as_filled, is_counted, is_filled, is_filled_in, leaves_due,
   may_taper, nodes, nodes_below, nodes_in,
 }
+import ./routing { nearest, only_nearest_changed }
 import ./summary { Part, Summary, Width, fit_together }
 import ./tree { Tree }
 
@@ -39,38 +41,6 @@ pub spec fn held(entries: [Entry], which: Part) -> Int {
   entries.sum(entry => entry.summary.amount(which))
 }
 
-// Whether the clusters below this node are all at level 0, and none is wider than the limit. That's
-// about what's in memory. A child that's still on its page is held to it as it's read.
-pub spec fn Node.is_within(self, limit: Width) -> Bool {
-  every entry in @entries {
-    if @level == 0 {
-      entry.below is :nothing and entry.summary.is_within(limit)
-    } else {
-      entry.child_is_within(@level - 1, limit)
-    }
-  }
-}
-
-pub spec fn Entry.child_is_within(self, level: Int, limit: Width) -> Bool {
-  if @below is :loaded(child) { child.level == level and child.is_within(limit) } else { true }
-}
-
-pub spec fn Entry.has_unsaved_child(self) -> Bool {
-  @below is :loaded(child) and child.saved is none
-}
-
-pub proof fn stays_within(node: Node, limit: Width, higher: Width) {
-  require limit <= higher, node.is_within(limit)
-
-  claim node.is_within(higher)
-
-  prove every entry in node.entries {
-    if node.level > 0 { entry.child_is_within(node.level - 1, higher) }
-  } by {
-    if entry.below is :loaded(child) { stays_within(child, limit, higher) }
-  }
-}
-
 pub fn Entry.of_cluster(take summary: Summary) -> Entry { Entry { summary, below: :nothing } }
 
 pub fn Entry.of_page(take summary: Summary, link: Link) -> Entry {
@@ -93,96 +63,6 @@ fn total(entries: [Entry]) -> Summary {
   var sum = entries[0].summary
   for at in 1..entries.size { sum.add(entries[at].summary) }
   sum
-}
-
-// Whether one entry's center is nearer than another's, or is as near and comes first.
-pub spec fn beats(entries: [Entry], one: Int, other: Int, to: Summary) -> Bool {
-  0 <= one < entries.size
-    and 0 <= other < entries.size
-    and if one < other {
-      not is_nearer(entries[other].summary, entries[one].summary, to)
-    } else {
-      is_nearer(entries[one].summary, entries[other].summary, to)
-    }
-}
-
-pub spec fn is_first_nearest(entries: [Entry], chosen: Int, to: Summary) -> Bool {
-  0 <= chosen < entries.size and every at in 0..entries.size { not beats(entries, at, chosen, to) }
-}
-
-pub spec fn floats_are_right(entries: [Entry], to: Summary) -> Bool {
-  every a in entries {
-    every b in entries { margin_is_enough(a.summary, b.summary, to) }
-  }
-}
-
-// Whether every entry but the nearest is still as it was, in the same place.
-pub spec fn only_nearest_changed(before: [Entry], after: [Entry], to: Summary) -> Bool {
-  not floats_are_right(before, to)
-    or (before.size <= after.size and every at, entry in before {
-      identical(after[at], entry) or is_first_nearest(before, at, to)
-    })
-}
-
-// The position of the entry whose center is nearest. The first wins a tie.
-fn nearest(entries: [Entry], to: Summary) -> Size {
-  require entries.size > 0
-
-  claim result < entries.size
-  claim if floats_are_right(entries, to) { is_first_nearest(entries, result, to) }
-
-  // This is the hot loop, and these `if`s compile to no branches.
-  var best = 0, least = entries[0].summary.distance(to), runner_up = F64.infinity()
-
-  for at in 1..entries.size {
-    invariant 0 <= best < at and identical(least, entries[best].summary.distance(to))
-    invariant if floats_are_right(entries, to) {
-      every other in 0..at {
-        other == best or runner_up <= entries[other].summary.distance(to)
-      }
-    }
-
-    distance = entries[at].summary.distance(to)
-    prove if floats_are_right(entries, to) {
-      margin_is_enough(entries[at].summary, entries[at].summary, to) and not distance.is_nan()
-    }
-
-    loser = if distance < least { least } else { distance }
-    spec earlier = runner_up
-    runner_up = if loser < runner_up { loser } else { runner_up }
-    prove if floats_are_right(entries, to) {
-      not loser.is_nan() and runner_up <= loser and runner_up <= earlier
-    }
-
-    best = if distance < least { at } else { best }
-    least = if distance < least { distance } else { least }
-  }
-
-  reach = with_margin(least, to.columns.size)
-  if reach < runner_up { best } else { settle_close_call(entries, to, best) }
-}
-
-// Compares exactly all the entries that the floats can't tell from the one that seems nearest.
-fn settle_close_call(entries: [Entry], to: Summary, favorite: Size) -> Size {
-  require favorite < entries.size
-
-  claim result < entries.size
-  claim if floats_are_right(entries, to) { is_first_nearest(entries, result, to) }
-
-  reach = with_margin(entries[favorite].summary.distance(to), to.columns.size)
-  var best = favorite
-  for at, entry in entries {
-    invariant if floats_are_right(entries, to) {
-      not is_nearer(entries[favorite].summary, entries[best].summary, to)
-        and every other in 0..at { not beats(entries, other, best, to) }
-    }
-
-    if at == best or reach < entry.summary.distance(to) { continue }
-    order = compare_exactly(entry.summary, entries[best].summary, to)
-    if order < 0 or (order == 0 and at < best) { best = at }
-  }
-
-  best
 }
 
 // Joins the cluster to the nearest of a leaf's, if the width limit allows. Otherwise it becomes one
@@ -296,7 +176,7 @@ fn Entry.insert(
   claim is_sound_in(self, level, pager.width)
   spec most = if succeeds and result { 2 * level + 1 } else { 0 }
   claim is_noted(unsaved_in(self) - unsaved_in(old self), most, old pager, pager)
-  claim if succeeds and result { @has_unsaved_child() }
+  claim if succeeds and result { has_unsaved_child(self) }
 
   claim if is_filled_in(old self, level, pager.layout, false) and old @below is :loaded(was) {
     succeeds
@@ -373,7 +253,7 @@ fn Entry.graft(edit self, take leaf: Entry, level: Size, edit pager: Pager) {
   }
 
   claim if succeeds {
-    @has_unsaved_child()
+    has_unsaved_child(self)
       and is_noted(
         unsaved_in(self) - unsaved_in(old self) - unsaved_in(old leaf),
         2 * level + 1,
@@ -560,7 +440,7 @@ pub fn split_if_overfull(edit entries: List<Entry>, at: Size, edit pager: Pager)
     }
   }
 
-  proved require at < entries.size and entries[at].has_unsaved_child()
+  proved require at < entries.size and has_unsaved_child(entries[at])
   claim is_noted(unsaved_below(entries) - unsaved_below(old entries), 1, old pager, pager)
 
   // A child that's one over gives two that are filled, and the pager keeps count.
@@ -594,7 +474,7 @@ pub fn split_if_overfull(edit entries: List<Entry>, at: Size, edit pager: Pager)
 }
 
 fn Entry.split(take self, layout: Layout) -> (Entry, Entry) {
-  proved require @has_unsaved_child()
+  proved require has_unsaved_child(self)
 
   claim every which: Part {
     result.0.summary.amount(which) + result.1.summary.amount(which) == (old @summary).amount(which)

@@ -4,7 +4,7 @@
 // becomes free once the next save is safely on the disk.
 import crc
 import io
-import ./census { is_sound, unsaved }
+import ./census { is_sound, is_within, unsaved }
 import ./layout { Layout, first_page_at }
 import ./node { Link, Node }
 import ./page
@@ -87,7 +87,7 @@ pub fn Pager.write(edit self, node: Node) -> Link {
     first_page_at <= at and at + data.size <= old @layout.allowance
   }
 
-  proved require node.is_within(@width)
+  proved require is_within(node, @width)
 
   // Every caller has to prove that there's one.
   proved require @free_pages() > 0

@@ -6,10 +6,11 @@
 // A rebuild sets the tree aside, and moves its clusters into a new one a step at a time. Each is in
 // just one of the two trees after any step, so a rebuild is saved and resumed like other work.
 import io
+import ./census { stays_within }
 import ./header { Header, Progress }
 import ./layout { Layout, block_bytes }
 import ./locks
-import ./node { Limits, stays_within }
+import ./node { Limits }
 import ./pager { Damage, Pager }
 import ./room { height_fits, may_taper, trees_fit }
 import ./summary { Amount, Part, Summary, Width, basket_amount, max_count }

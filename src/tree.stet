@@ -3,7 +3,7 @@ import ./census { is_noted, is_sound, is_sound_in, unsaved, unsaved_in }
 import ./node { Entry, Limits, Link, Node, held, split_if_overfull }
 import ./layout { Layout }
 import ./pager { Damage, Pager }
-import ./room { Kind, is_counted, is_as_filled, is_filled, is_filled_in, nodes_in, tree_nodes }
+import ./room { Kind, is_as_filled, is_counted, is_filled, is_filled_in, nodes_in, tree_nodes }
 import ./summary { Part, Summary, Width }
 
 // An empty tree's root has no entries, and takes no page.
