@@ -74,6 +74,17 @@ pub fn open_to_read(path: Path) -> Store {
 }
 
 pub fn open_to_write(path: Path, cache_bytes: Size = usual_cache_bytes) -> Store {
+  // The copy of the header that was read is on the disk before the other is written over, and both
+  // are before any page can be reused.
+  claim before write_header(_, written, first) {
+    io.File.sync returned _
+      and any read_header(_) returned found { written == found.0 and first != found.1 }
+  }
+
+  claim if succeeds {
+    write_header returned _ and after write_header(_, _, _) returned _ { io.File.sync returned _ }
+  }
+
   file = io.open_to_write(path, create: false)
   locks.become_writer(file)
   (saved, good_copy) = read_header(file)
@@ -116,6 +127,9 @@ fn write_header(file: io.File, saved: Header, first: HeaderCopy) {
 // The free pages aren't listed in the file. They're the ones that no branch links to.
 fn load(take file: io.File, saved: Header, cache_bytes: Size) -> Store {
   proved require saved.layout.is_roomy()
+  claim if succeeds {
+    result.pager.width == saved.width and result.progress == saved.progress
+  }
 
   var pager = Pager(file, saved.layout, saved.width), usage = Usage {}
   tree = Tree.open(saved.tree, pager)
@@ -272,6 +286,14 @@ pub fn Store.save(edit self) {
   // No changed node is left out.
   claim if succeeds { @tree.unsaved() + @old_tree.unsaved() == 0 }
   claim if succeeds { @is_saved }
+
+  // The header has the store's limit and place in the input, and only follows its synced pages.
+  claim before write_header(_, written, _) {
+    written.width == old @pager.width
+      and written.progress == old @progress
+      and written.baskets == old @baskets
+      and after Pager.write(_, _) returned _ { io.File.sync returned _ }
+  }
 
   if @is_saved { return }
 

@@ -1,5 +1,6 @@
 import random
 import system { FakeDisk }
+import tasks
 import ./helpers { scattered, tiny_layout, totals_of_baskets, totals_of_clusters }
 import ./model { Group }
 
@@ -365,6 +366,41 @@ test "so does one that's stopped again and again" (faults: List<(Fault, u8)>) {
 
   resume(baskets)
   expect saved_clusters() == expected
+}
+
+test "a power cut while a writer repairs a header loses nothing" {
+  baskets = scattered(50, 100)
+  create("store", tiny_layout(200), 20)
+  resume(baskets)
+  at = each(0, block_bytes) + 20
+  Fs.files["store"][at] ^= 1
+  Fs.garbles_torn_writes = true
+  (changes, seed) = (each(0..6), each(0..8))
+  Disk.power_loss_after = changes
+  resume(baskets) catch io.Error(_) {}
+  Disk.restart(seed)
+  expect open_to_read("store").progress.lines == 50
+  expect_sound(baskets)
+}
+
+test "a reader keeps the save that it opened, however much a writer has to add" {
+  (baskets, expected) = undisturbed_run()
+  create("store", tiny_layout(26), 0)
+  resume(baskets[..10])
+  before = saved_clusters()
+  (_, seen) = tasks.all(
+    () => {
+      _ = tasks.sleep(1s)
+      resume(baskets)
+    },
+    () => {
+      reader = open_to_read("store")
+      _ = tasks.sleep(2s)
+      reader.clusters()
+    },
+  )
+
+  expect seen == before and saved_clusters() == expected
 }
 
 test "a damaged store is reported, unless the damage is to nothing that it needs" (
