@@ -1,3 +1,5 @@
+import ./header
+
 test "a megabyte of eight columns" {
   some(layout) = plan(1 << 20, 8, 25) else panic("a megabyte is enough")
   expect (layout.page_bytes, layout.page_count(), layout.capacity()) == (4096, 254, 19)
@@ -22,4 +24,15 @@ test "the worst tree and one more step fit in the allowance" (
 test "the limits can be planned" {
   expect plan(1 << 44, each(1, 65_535), each(0, 90)) is not none
   expect plan(0, 1, 0) is none
+}
+
+test "a header is refused if a store couldn't work in its layout" {
+  some(planned) = plan(1 << 20, 8, 0) else panic("a megabyte is enough")
+  unsound = each(
+    Layout { ..planned, max_leaves: planned.max_leaves + 1 },
+    Layout { ..planned, max_leaves: 2 },
+    Layout { ..planned, columns: 42 },
+  )
+
+  expect header.decode(header.encode(header.Header { layout: unsound, width: 0 })) is none
 }

@@ -123,6 +123,14 @@ test "an invalid line stops the run, which resumes once it's mended or skipped" 
   })
 }
 
+test "a line's number counts comments, blank lines and skipped lines" with scenarios {
+  with_store(() => {
+    expect run_command("absorb s --skip-invalid", input: "# a\n\nx\n").exit_code == 0
+    expect run_command("absorb s", input: "# a\n\nx\n1\n")
+      == refusal("line 4: the store has 2 columns, and this has 1")
+  })
+}
+
 test "a line that may be cut short waits for its newline" with scenarios {
   with_store(() => {
     expect run_command("absorb s", input: "1,1\n1,3")
@@ -157,6 +165,20 @@ test "an endless input is saved as it comes, and can be shown, killed and resume
     expect sums() == "2,2,3,2,5\n"
     expect run_command("absorb s", input: "1,1\n1,2\n1,3\n")
       == printed("absorbed 1 basket, 3 in all\n")
+  })
+}
+
+test "an input that never pauses for a second is saved as it comes" with scenarios {
+  with_store(() => {
+    process = start_command("absorb s")
+    for sent in 1..=30 {
+      process.type_text("0,0\n")
+      _ = tasks.sleep(130ms)
+      saved = sums().cut(',').0.to_int() else 0
+      expect sent - 9 <= saved <= sent
+    }
+
+    process.signal(:kill)
   })
 }
 

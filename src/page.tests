@@ -44,3 +44,11 @@ test "a changed page is refused or read, and never panics" (at: u8, byte: u8) {
 test "a page of zeros is no node" {
   expect decode(List.filled(168, u8(0)), small_layout(), link) is none
 }
+
+test "totals that no baskets could have are no node" {
+  column =
+    each(Column { sum: (1 << 32) + 1, squares: 0 }, Column { sum: 0, squares: (1 << 63) + 1 })
+  page =
+    encode(Node { level: 0, entries: [Entry.of_cluster(Summary(2, [column]))] }, small_layout())
+  expect decode(page, small_layout(), link) is none
+}

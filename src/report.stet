@@ -53,3 +53,4 @@ pub fn status(store: Store) -> Text {
 }
 
 expect mean(2, 3) == 0.667 and mean(-2, 3) == -0.667 and mean(-1, 10_000) == 0
+expect mean(1, 2000) == 0 and mean(3, 2000) == 0.002 and mean(-5, 2000) == -0.002

@@ -63,6 +63,30 @@ test "either copy of the header is enough, and a writer repairs the other" {
   expect Fs.files["store"][..layout.first_page_at] == whole[..layout.first_page_at]
 }
 
+test "a header whose count isn't its tree's is damage" {
+  create("store", tiny_layout(20), 0)
+  var store = open_to_write("store")
+  store.absorb([1, 2], Progress {})
+  store.baskets = each(0, 2)
+  store.save()
+  expect saved_clusters() fails Damage.bad_tree(_)
+}
+
+test "the cache is emptied when it's full" {
+  create("store", tiny_layout(400), 0)
+  var store = open_to_write("store", 10 * tiny_layout(400).page_bytes)
+  for basket in scattered(300, 10_000) {
+    store.absorb(basket, Progress {})
+    expect in_memory(store.tree.root) <= 1 + 10 + store.pager.layout.max_step_pages()
+  }
+
+  expect store.pager.leaves > 80
+}
+
+fn in_memory(root: node.Node) -> Int {
+  1 + root.entries.sum(entry => if entry.below is :loaded(child) { in_memory(child) } else { 0 })
+}
+
 test "a second writer is refused, but a reader sees the latest save" {
   create("store", tiny_layout(200), 0)
   var store = open_to_write("store")

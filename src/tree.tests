@@ -121,3 +121,13 @@ test "a page that doesn't add up to its parent's entry is damage" {
   expect tree.clusters(pager) fails :bad_page(0)
   expect tree.add([0, 0], 0, edit pager) fails :bad_page(0)
 }
+
+test "a page at the wrong level is damage" {
+  var pager = tiny_pager(200)
+  basket = Summary.of_basket([1, 2])
+  leaf = pager.write(Node { level: 0, entries: [Entry.of_cluster(basket)] })
+  expect Tree.open(leaf, pager) fails :bad_page(0)
+
+  root = pager.write(Node { level: 2, entries: [Entry.of_page(basket, leaf)] })
+  expect Tree.open(root, pager).clusters(pager) fails :bad_page(0)
+}
