@@ -291,6 +291,7 @@ pub fn Node.move_last(edit self, edit into: Tree, limits: Limits, edit pager: Pa
     every which: Part { into.amount(which) == (old into).amount(which) }
   }
 
+  claim if succeeds and result { into.amount(:count) > (old into).amount(:count) }
   claim before Tree.insert(_, _, given, _) { given == limits }
 
   proved require limits.width == pager.width
@@ -376,6 +377,7 @@ fn Entry.move_last(
     every which: Part { into.amount(which) == (old into).amount(which) }
   }
 
+  claim if succeeds and result is not :refused { into.amount(:count) > (old into).amount(:count) }
   claim before Tree.insert(_, _, given, _) { given == limits }
 
   proved require limits.width == pager.width

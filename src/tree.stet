@@ -134,6 +134,8 @@ pub fn Tree.move_last(edit self, edit into: Tree, width: Width, edit pager: Page
     @amount(which) + into.amount(which) == (old self).amount(which) + (old into).amount(which)
   }
 
+  claim if succeeds { @amount(:count) < (old self).amount(:count) }
+
   proved require width == pager.width and @is_sound(width) and into.is_sound(width)
   claim @is_sound(width) and into.is_sound(width)
   claim is_noted(

@@ -34,6 +34,13 @@ test "it's raised by a thirty-second, however little the clusters need" {
   expect width_after([[0], [8]]) == 0.001
 }
 
+test "the limit can be raised until any two baskets join" {
+  (low, high) = (List.filled(65_535, i32.min_value()), List.filled(65_535, i32.max_value()))
+  widest: Width = 1_100_000_000_000
+  expect Summary.of_basket(low).can_join(Summary.of_basket(high), widest)
+  expect raised(widest, 0.0) > widest
+}
+
 // Whether, in at least half of the leaves, at least half of the clusters could join a neighbor.
 fn half_could_join(leaves: [List<Group>], width: Width) -> Bool {
   2 * leaves.count(leaf => {
