@@ -25,11 +25,15 @@
 6. A damaged file is reported, and never shown as clusters.
 
 ## Other rules
-- A tie for the nearest center goes to the entry that comes first in its node.
+- Centers are compared as exact fractions. A tie for the nearest goes to the entry that comes first
+  in its node.
 - The clusters depend only on the store's options and the baskets' order, and not on when it was
   saved or killed.
 - A rebuild raises the width limit by at least a thirty-second, and aims for the width at which half
-  of the clusters could join a neighbor. The limit never falls.
+  of the clusters could join a neighbor: the least at which, in half of the leaves that have more
+  than one cluster, half of them could join another there. The limit never falls.
+- A store counts as damaged if it has a cluster that's wider than its limit, or a tree that leaves
+  too few free pages to add a basket.
 - A basket is saved about a second after it's read, or once a rebuild that's under way has ended. If
   an input can't be given again, a kill or Ctrl-C loses what wasn't saved.
 - When a run stops at a bad line, all the lines before it are saved. A skipped line is never read

@@ -42,24 +42,44 @@ baskets of 8 columns took 0.6 s in a 1M store and 6 s in a 64M one, or 0.4 s and
 holds all of its output in memory, to sort it.
 
 ## What's proved
-- Absorbing a basket adds exactly its count, amounts and squares to the tree's totals, and one that
-  fails adds nothing. No split, and no step of a rebuild, changes them. In memory, each branch's
+These are about the tree as it's held in memory, and what's handed to the disk. That a page reads
+back as it was written is only tested.
+- **Totals.** Absorbing a basket adds exactly its count, amounts and squares to the tree's totals,
+  and one that fails adds nothing. No split, and no step of a rebuild, changes them. Each branch's
   totals equal those of the entries below it.
-- In a leaf, a basket joins the cluster at the least computed distance if the result is within the
-  width limit, and otherwise joins none. The width test is exact, and a join never leaves a cluster
-  too wide. Each rebuild raises the limit.
-- No page is written beyond the allowance, and no header beyond the first 8 KiB. Apart from making
-  the file and trimming it, nothing else writes to it.
+- **The nearest cluster.** At each level, a basket goes to the entry whose center is exactly the
+  nearest, and to the first of a tie. That supposes that floats round by less than a fixed margin,
+  inside which centers are compared exactly. The margin is only tested.
+- **Joining.** In its leaf, a basket joins that cluster if the result is within the store's current
+  width limit, and otherwise joins none. The same goes for a cluster that a rebuild adds to the new
+  tree. The width test is exact.
+- **Width.** No cluster in the store is wider than the limit, even during a rebuild, and no page is
+  written with one that is. A cluster that's read from a page is checked as it's read. The limit
+  never falls while baskets are absorbed, and each rebuild raises it by more than a thirty-second.
+- **The allowance.** No page is written beyond the allowance, and no header beyond the first 8 KiB.
+  Apart from making the file and trimming it, nothing else writes to it.
+- **Free pages.** A save has a free page for every node that has changed, and leaves none out. That
+  holds because a step is only taken after a check that there's room for it. The check is proved to
+  pass, in a rebuild too, from when an empty store is opened until its cache is first emptied.
+  Each step of a rebuild moves at least one basket out of the old tree.
+- **The order of a save.** Its pages are synced before its header is written, and that has the
+  store's current limit, count and place in the input. A writer that opens a store syncs it,
+  rewrites the header starting with the copy that it didn't read, and syncs again.
 
 ## What's checked as it runs
-Each page that's read has to match the checksum and the totals that its parent has for it. A save
-that found no free page would stop the program, and leave the last save as it was.
+Each page that's read has to match the checksum, the level and the totals that its parent has for
+it, and its clusters have to be within the width limit. Before each step, there has to be room to
+save it. If any of that fails, the store is reported as damaged, and its last save stays as it was.
 
 ## What's only tested
-- Reading baskets, printing clusters, and writing pages and reading them back.
-- Distances, which are 64-bit floats, the way down the tree to a leaf, and that the leaf is given
-  the store's current width limit.
-- That a rebuild always has enough free pages, and ends with room for the basket.
+- Reading baskets, printing clusters, and writing pages and headers and reading them back.
+- The margin for rounding, on exact ties at every size. Each basket and each step of a rebuild is
+  also compared with an exact model, in up to five columns.
+- That there's room for each step once the tree has been read back from its pages, and that a page
+  which is counted as free isn't part of the last save.
+- That a store is rebuilt just when it's full, that a rebuild only moves a leaf whole if it has no
+  room for its last cluster, and that rebuilding ends with room for the basket.
+- The width that a rebuild aims for, to within a thousandth or two.
 - Resuming. A simulated run is stopped at each of its writes, by a kill, a power cut or a disk
   error, and has to end with the very same clusters. The built program is killed too.
-- Damaged files, and commands that run at the same time.
+- Damaged files, commands that run at the same time, saving every second, and the cache's limit.
