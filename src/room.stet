@@ -163,11 +163,6 @@ proof fn levels_thin_out(node: Node, layout: Layout, tapers: Bool, level: Size) 
     }
 
     scaled_sum(node.entries[..last], fill, :at(level), :at(level - 1))
-    prove upper
-      == nodes_below(node.entries[..last], :at(level)) + nodes_in(node.entries[last], :at(level))
-    prove lower
-      == nodes_below(node.entries[..last], :at(level - 1))
-        + nodes_in(node.entries[last], :at(level - 1))
   }
 }
 
@@ -212,8 +207,6 @@ proof fn levels_fit(a: Node, b: Node, layout: Layout, level: Size) {
     levels_fit(a, b, layout, level - 1)
     one_level_up(a, layout, level)
     one_level_up(b, layout, level)
-    prove layout.least_entries() * (full_nodes(a, level) + full_nodes(b, level))
-      <= layout.most_full_nodes(level - 1)
   }
 }
 
@@ -237,10 +230,7 @@ pub proof fn height_fits(root: Node, layout: Layout) {
 
   claim root.level <= layout.top_level()
 
-  if root.level > 1 {
-    levels_thin_out(root, layout, false, root.level)
-    levels_below(root, layout, root.level - 1, 2)
-  }
+  if root.level > 1 { levels_below(root, layout, root.level - 1, 2) }
 }
 
 // A level that has this many nodes can only be so far above the leaves.
@@ -252,7 +242,6 @@ proof fn levels_below(root: Node, layout: Layout, level: Size, count: Int) {
 
   if level > 0 {
     levels_thin_out(root, layout, false, level)
-    mul_monotonic(count, nodes(root, :at(level)), layout.least_entries())
     levels_below(root, layout, level - 1, count * layout.least_entries())
   }
 }

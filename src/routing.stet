@@ -51,10 +51,6 @@ pub fn nearest(entries: [Entry], to: Summary) -> Size {
     }
 
     distance = entries[at].summary.distance(to)
-    prove if floats_are_right(entries, to) {
-      margin_is_enough(entries[at].summary, entries[at].summary, to) and not distance.is_nan()
-    }
-
     loser = if distance < least { least } else { distance }
     spec earlier = runner_up
     runner_up = if loser < runner_up { loser } else { runner_up }

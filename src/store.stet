@@ -172,8 +172,6 @@ pub fn Store.absorb(edit self, amounts: [Amount], progress: Progress) {
   // This ends because each rebuild raises the width, and in the end any cluster can be joined.
   basket = Summary.of_basket(amounts)
   loop {
-    invariant @pager.width >= old @pager.width
-
     @finish_rebuild()
     if @try_to_add(basket) { break }
     @start_rebuild()
@@ -232,6 +230,7 @@ fn Store.finish_rebuild(edit self) {
   claim before Tree.insert(_, _, limits, _) { limits.width == old @pager.width }
 
   while @is_rebuilding() {
+    // Each basket is in just one of the two trees between steps, which is when they're saved.
     invariant every which: Part { @amount(which) == (old self).amount(which) }
 
     @prepare_step()
