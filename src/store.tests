@@ -282,9 +282,11 @@ table Spread   | columns: Int | values: Int | lowest: Int {
   many_values  | 5            | 100_000     | -50_000
 }
 
-test "each basket, and each cluster that a rebuild moves, goes where the model says" (seed: u8) {
+test "each basket, and each cluster that a rebuild moves, goes where the model says" (
+  spread: Spread,
+  seed: u8,
+) {
   set_time_limit(120s)
-  spread = each(Spread.all)
   planned = tiny_layout(if seed % 2 == 0 { 40 } else { 26 }, spread.columns)
   create("store", planned, 0)
   create("twin", planned, 0)
