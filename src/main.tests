@@ -102,6 +102,17 @@ test "another input needs a higher batch number" with scenarios {
   })
 }
 
+test "the first day's command isn't taken for the second day's batch" with scenarios {
+  with_store(() => {
+    write_file("monday", "# milk,beer\n1,1\n")
+    write_file("tuesday", "# milk,beer\n")
+    expect run_command("absorb s monday").exit_code == 0
+    expect run_command("absorb s tuesday --batch 2").exit_code == 0
+    expect run_command("absorb s monday") == refusal("the store has moved on to batch 2")
+    expect sums() == "1,1,1,1,1\n"
+  })
+}
+
 test "an invalid line stops the run, which resumes once it's mended or skipped" with scenarios {
   with_store(() => {
     write_file("in", "1,1\n1\n1,2\n")
