@@ -113,6 +113,32 @@ test "the first day's command isn't taken for the second day's batch" with scena
   })
 }
 
+table Day | option: Str {
+  first   | ""
+  second  | "--batch 2"
+  third   | "--batch 20270109"
+}
+
+// Every line is alike, so the bytes can't tell one day's input from another's.
+test "whichever commands are repeated, each day's baskets are counted once" (runs: List<(Day, u8)>)
+    with scenarios {
+  with_store(() => {
+    var counted = [0; 3], latest = 0
+    for (day, drawn) in runs.first_items(8) {
+      (at, lines) = (Int(day), Int(drawn % 4))
+      result = run_command("absorb s {day.option}", input: "1,1\n".repeat(lines))
+      is_accepted = at >= latest and lines >= counted[at]
+      expect result.exit_code == if is_accepted { 0 } else { 1 }
+      if is_accepted {
+        counted[at] = lines
+        latest = at
+      }
+
+      expect (sums().cut(',').0.to_int() else 0) == counted.sum()
+    }
+  })
+}
+
 test "an invalid line stops the run, which resumes once it's mended or skipped" with scenarios {
   with_store(() => {
     write_file("in", "1,1\n1\n1,2\n")
