@@ -33,7 +33,7 @@ The exit code is 2 for a wrong option, and 1 if a command fails.
 **After a kill, run the same command again.** The store remembers how much of its input it has, checks
 that the input still begins with those bytes, and goes on from there. That also picks up lines that
 were appended. For a new input, pass a higher `--batch` number, such as the date. That's refused
-while the last batch is unfinished, unless you add `--abandon`.
+while the last batch is unfinished, unless you add `--abandon`. With no `--batch`, the number is 1.
 
 **Speed.** A save never overwrites the last one, so `create --spare PERCENT` keeps a share of the file
 free, 25 by default. With less, the file holds more clusters but is synced more often. At 50 it's

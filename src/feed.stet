@@ -12,11 +12,7 @@ import ./store { Store }
 // About how long a basket can wait to be saved.
 const save_interval = 1s
 
-pub data Options {
-  batch: Size? = none,  // none for the current one
-  abandons: Bool = false,
-  skips_invalid: Bool = false,
-}
+pub data Options { batch: Size, abandons: Bool = false, skips_invalid: Bool = false }
 
 // Why the input can't be read to its end. All the lines before the trouble are saved.
 pub type Stop =
@@ -44,7 +40,7 @@ pub Stop is Shown {
 
 // Where to begin reading, given where the store has got to.
 fn starting_point(progress: Progress, options: Options) -> Progress {
-  batch = options.batch else progress.batch
+  batch = options.batch
   if batch == progress.batch { return progress }
   if batch < progress.batch { fail Stop.old_batch(progress.batch) }
   if not progress.is_finished and not options.abandons {

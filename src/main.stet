@@ -37,7 +37,7 @@ data Create {
 }
 
 data Absorb {
-  batch: Size?,        // the input's number: the last one resumes, and a higher one begins anew
+  batch: Size = 1,     // the input's number: the last one resumes, and a higher one begins anew
   abandon: Bool,       // begin a new batch even though the last is unfinished
   skip_invalid: Bool,  // report an invalid line and go on
 }
