@@ -188,6 +188,17 @@ test "an unfinished batch isn't dropped by accident" with scenarios {
   })
 }
 
+test "a batch that's killed in its first second is unfinished" with scenarios {
+  with_store(() => {
+    process = start_command("absorb s --batch 2")
+    process.type_text("1,1\n")
+    _ = tasks.sleep(900ms)
+    process.signal(:kill)
+    expect run_command("absorb s --batch 3", input: "2,2\n")
+      == refusal("batch 2 is unfinished. Resume it, or pass --abandon")
+  })
+}
+
 test "an endless input is saved as it comes, and can be shown, killed and resumed" with scenarios {
   with_store(() => {
     process = start_command("absorb s")
