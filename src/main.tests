@@ -199,6 +199,34 @@ test "a batch that's killed in its first second is unfinished" with scenarios {
   })
 }
 
+table Begun | earlier: Str | batch: Int {
+  first     | ""           | 1
+  grown     | "1,1\n"      | 1
+  next      | "1,1\n"      | 2
+}
+
+// The run has half a second to start, and its input never ends.
+test "however a run is stopped short, no later batch begins until it's resumed" (
+  begun: Begun,
+  lines: u8,
+  wait: u8,
+  is_power_cut: Bool,
+) with scenarios {
+  with_store(() => {
+    expect run_command("absorb s", input: begun.earlier).exit_code == 0
+    (command, input) = ("absorb s --batch {begun.batch}", "1,1\n".repeat(1 + lines % 3))
+    process = start_command(command)
+    process.type_text(input)
+    _ = tasks.sleep(500ms + 5ms * wait)
+    if is_power_cut { power_loss() } else { process.signal(:kill) }
+
+    expect run_command("absorb s --batch 3")
+      == refusal("batch {begun.batch} is unfinished. Resume it, or pass --abandon")
+    expect run_command(command, input: input).exit_code == 0
+    expect run_command("absorb s --batch 3").exit_code == 0
+  })
+}
+
 test "an endless input is saved as it comes, and can be shown, killed and resumed" with scenarios {
   with_store(() => {
     process = start_command("absorb s")
