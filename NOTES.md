@@ -36,6 +36,8 @@
   too few free pages to add a basket.
 - A basket is saved about a second after it's read, or once a rebuild that's under way has ended. If
   an input can't be given again, a kill or Ctrl-C loses what wasn't saved.
+- A batch is unfinished from when a run has checked what was read of it before, until a run reaches
+  the end of its input.
 - When a run stops at a bad line, all the lines before it are saved. A skipped line is never read
   again.
 - A second `absorb` on a store is refused while the first is running. `show` and `status` see the

@@ -47,13 +47,16 @@ fn starting_point(progress: Progress, options: Options) -> Progress {
     fail Stop.unfinished_batch(progress.batch)
   }
 
-  Progress { batch, is_finished: false }
+  Progress { batch }
 }
 
 pub fn absorb(edit store: Store, edit input: io.Reader, options: Options) {
   start = starting_point(store.progress, options)
   skip_what_was_read(edit input, start)
-  store.advance(start)
+
+  // From here on, the batch is on record as unfinished, however soon the run is stopped.
+  store.advance(Progress { ..start, is_finished: false })
+  store.save()
 
   absorb_lines(edit store, edit input, options) catch Stop(reason) {
     store.save()
@@ -97,14 +100,11 @@ fn absorb_lines(edit store: Store, edit input: io.Reader, options: Options) {
     if fill(edit input, searched + 1) == searched { break }
   }
 
-  if not input.buffered().trim().is_empty() {
-    store.advance(Progress { ..store.progress, is_finished: false })
-    fail Stop.unended_line(store.progress.lines + 1)
-  }
+  if not input.buffered().trim().is_empty() { fail Stop.unended_line(store.progress.lines + 1) }
 }
 
 fn absorb_line(edit store: Store, line: [u8], options: Options) {
-  before = Progress { ..store.progress, is_finished: false }
+  before = store.progress
   after = Progress {
     ..before,
     lines: before.lines + 1,
@@ -113,11 +113,7 @@ fn absorb_line(edit store: Store, line: [u8], options: Options) {
   }
 
   parsed = basket.parse(line, store.pager.layout.columns) catch problem {
-    if not options.skips_invalid {
-      store.advance(before)
-      fail Stop.invalid_line(after.lines, problem)
-    }
-
+    if not options.skips_invalid { fail Stop.invalid_line(after.lines, problem) }
     Log.line("clusters: skipped line {after.lines}: {problem}")
     none
   }
