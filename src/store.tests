@@ -429,6 +429,35 @@ test "a reader keeps the save that it opened, however much a writer has to add" 
   expect seen == before and saved_clusters() == expected
 }
 
+// Keeps the store open to read for this long at a time, with no gaps, for a minute.
+fn read_again_and_again(from: Duration, each_time: Duration) {
+  _ = tasks.sleep(from)
+  end = Clock.monotonic() + 1m
+  while Clock.monotonic() < end {
+    _reader = open_to_read("store")
+    _ = tasks.sleep(each_time)
+  }
+}
+
+// How long a run takes to add a basket, once the readers have started.
+fn time_to_absorb() -> Duration {
+  _ = tasks.sleep(5s)
+  start = Clock.monotonic()
+  resume([[1, 2]])
+  Clock.monotonic() - start
+}
+
+test "two readers that take turns don't keep a writer out" {
+  create("store", tiny_layout(26), 0)
+  (taken, _, _) = tasks.all(
+    () => time_to_absorb(),
+    () => read_again_and_again(0s, 1s),
+    () => read_again_and_again(500ms, 1s),
+  )
+
+  expect taken < 3s
+}
+
 test "a damaged store is reported, unless the damage is to nothing that it needs" (
   at: u16,
   flipped: u8,
