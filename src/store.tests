@@ -429,14 +429,20 @@ test "a reader keeps the save that it opened, however much a writer has to add" 
   expect seen == before and saved_clusters() == expected
 }
 
-// Keeps the store open to read for this long at a time, with no gaps, for a minute.
-fn read_again_and_again(from: Duration, each_time: Duration) {
+// Keeps the store open to read for this long at a time, with no gaps, for a minute. Returns the
+// longest that it had to wait.
+fn read_again_and_again(from: Duration, each_time: Duration) -> Duration {
   _ = tasks.sleep(from)
   end = Clock.monotonic() + 1m
+  var longest = 0s
   while Clock.monotonic() < end {
+    asked = Clock.monotonic()
     _reader = open_to_read("store")
+    longest = max(longest, Clock.monotonic() - asked)
     _ = tasks.sleep(each_time)
   }
+
+  longest
 }
 
 // How long a run takes to add a basket, once the readers have started.
@@ -456,6 +462,20 @@ test "two readers that take turns don't keep a writer out" {
   )
 
   expect taken < 3s
+}
+
+test "neither a save nor a reader waits for longer than one read takes" (readers: [(u8, u8); 4]) {
+  create("store", tiny_layout(26), 0)
+  times = readers.map(((from, length)) => (10ms * from, 500ms + 4ms * length))
+  (taken, waits) = tasks.all(
+    () => time_to_absorb(),
+    () => tasks.map(times, ((from, each_time)) => read_again_and_again(from, each_time)),
+  )
+
+  // The writer writes the header as it opens the store, and again as it saves.
+  longest_read = (times.map(time => time.1).max() else panic("there are four")) + 50ms
+  expect taken <= 2 * longest_read and waits.all(wait => wait <= longest_read)
+  expect saved_clusters().size == 1
 }
 
 test "a damaged store is reported, unless the damage is to nothing that it needs" (
