@@ -41,7 +41,8 @@
 - When a run stops at a bad line, all the lines before it are saved. A skipped line is never read
   again.
 - A second `absorb` on a store is refused while the first is running. `show` and `status` see the
-  latest save, even one from the middle of a rebuild, and the next save waits while they read.
+  latest save, even one from the middle of a rebuild, and the next save waits while they read. Any
+  that start during that wait go after the save.
 - The file begins at 8 KiB and grows toward its allowance. K, M, G and T are powers of 1,024.
 - The format holds up to 65,535 columns, 2^48 baskets and 16 TiB. More is refused.
 - Centers are rounded to three places, with a tie going to the even digit.

@@ -8,6 +8,7 @@ import tasks
 
 const writer_byte = 0
 const header_byte = 1
+const gate_byte = 2
 
 pub type InUse {}
 
@@ -19,9 +20,19 @@ pub fn become_writer(file: io.File) {
   if not try_lock(file, writer_byte, :exclusive) { fail InUse {} }
 }
 
-// Waits until the header's lock can be set this way.
-pub fn set_header_lock(file: io.File, mode: system.Lock) {
-  while not try_lock(file, header_byte, mode) {
+// Whoever is waiting for the header holds the gate. So a writer only waits for the readers that
+// came before it, however many more keep coming.
+pub fn lock_header(file: io.File, mode: system.Lock) {
+  set_lock(file, gate_byte, mode)
+  set_lock(file, header_byte, mode)
+  set_lock(file, gate_byte, :unlock)
+}
+
+pub fn unlock_header(file: io.File) { set_lock(file, header_byte, :unlock) }
+
+// Waits until the byte's lock can be set this way.
+fn set_lock(file: io.File, byte: Size, mode: system.Lock) {
+  while not try_lock(file, byte, mode) {
     if tasks.sleep(1ms) is not :woke { fail file.error(:canceled) }
   }
 }

@@ -68,7 +68,7 @@ pub fn create(path: Path, layout: Layout, width: Width) {
 // A writer's next save waits until the result is dropped.
 pub fn open_to_read(path: Path) -> Store {
   file = io.open(path)
-  locks.set_header_lock(file, :shared)
+  locks.lock_header(file, :shared)
   (saved, _) = read_header(file)
   load(file, saved, usual_cache_bytes)
 }
@@ -117,11 +117,11 @@ fn write_header(file: io.File, saved: Header, first: HeaderCopy) {
   claim before io.File.write_at(_, at, data) { at + data.size <= layout.first_page_at }
 
   block = header.encode(saved)
-  locks.set_header_lock(file, :exclusive)
+  locks.lock_header(file, :exclusive)
   file.write_at(first * block_bytes, block)
   file.sync()
   file.write_at((1 - first) * block_bytes, block)
-  locks.set_header_lock(file, :unlock)
+  locks.unlock_header(file)
 }
 
 // The free pages aren't listed in the file. They're the ones that no branch links to.
