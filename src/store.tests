@@ -409,6 +409,19 @@ test "a power cut while a writer repairs a header loses nothing" {
   expect_sound(baskets)
 }
 
+test "a store whose making was cut short keeps what's then absorbed, through a power cut" {
+  baskets = scattered(5, 100)
+  Fs.failing_changes = [each(0..8)]
+  create("store", tiny_layout(26), 0) catch io.Error(_) {}
+  Fs.failing_changes = []
+  Disk.kill_process()
+
+  create("store", tiny_layout(26), 0) catch io.Error { reason: :exists, .. } {}
+  resume(baskets)
+  Disk.restart(each(0..8))
+  expect open_to_read("store").baskets == 5
+}
+
 test "a reader keeps the save that it opened, however much a writer has to add" {
   (baskets, expected) = undisturbed_run()
   create("store", tiny_layout(26), 0)
