@@ -14,6 +14,7 @@ import ./summary { Width }
 claim never uses files except [
   files.read,
   io.open_to_write,
+  io.sync_parent,
   io.File.sync,
   locks.try_lock,
   store.create,

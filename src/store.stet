@@ -85,10 +85,15 @@ pub fn open_to_write(path: Path, cache_bytes: Size = usual_cache_bytes) -> Store
     write_header returned _ and after write_header(_, _, _) returned _ { io.File.sync returned _ }
   }
 
+  claim if succeeds { io.sync_parent(path) returned _ }
+
   file = io.open_to_write(path, create: false)
   locks.become_writer(file)
   (saved, good_copy) = read_header(file)
   store = load(file, saved, cache_bytes)
+
+  // Whatever made the file may have been stopped before its name was on the disk.
+  io.sync_parent(path)
 
   // The last run may have been stopped before its header was on the disk twice, or even once. Until
   // it is, the pages that it freed aren't safe to reuse.
