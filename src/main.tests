@@ -291,6 +291,18 @@ test "whatever fails, running absorb again gives the same clusters" with scenari
   })
 }
 
+test "after a run has ended and the power is cut, the header's second copy has its baskets"
+    with scenarios {
+  with_store(() => {
+    _ = run_command("absorb s", input: each("1,1\n", "1,1\nx\n"))
+    power_loss()
+    var bytes = read_file_bytes("s") else panic("the store was made")
+    bytes[20] ^= 1
+    write_file("s", bytes)
+    expect sums() == "1,1,1,1,1\n"
+  })
+}
+
 test "a store is made whole or not at all" with scenarios {
   with_tool(() => check_all_or_nothing(wide_store, reads: ["status s"]))
 }
