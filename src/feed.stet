@@ -51,6 +51,11 @@ fn starting_point(progress: Progress, options: Options) -> Progress {
 }
 
 pub fn absorb(edit store: Store, edit input: io.Reader, options: Options) {
+  // When a run says how far it got, all that it wrote is on the disk.
+  claim if succeeds or fails Stop(_) {
+    after io.File.write_at(_, _, _) returned _ { io.File.sync returned _ }
+  }
+
   start = starting_point(store.progress, options)
   skip_what_was_read(edit input, start)
 
