@@ -64,12 +64,12 @@ pub fn absorb(edit store: Store, edit input: io.Reader, options: Options) {
   store.save()
 
   absorb_lines(edit store, edit input, options) catch Stop(reason) {
-    store.save()
+    store.save_and_settle()
     fail reason
   }
 
   store.advance(Progress { ..store.progress, is_finished: true })
-  store.save()
+  store.save_and_settle()
 }
 
 // The input has to begin with the very bytes that were read before.

@@ -317,6 +317,12 @@ pub fn Store.save(edit self) {
   @is_saved = true
 }
 
+// A run's last save. Any other leaves the header's second copy for the next to sync.
+pub fn Store.save_and_settle(edit self) {
+  @save()
+  @pager.file.sync()
+}
+
 pub fn Store.each_cluster(self, visit: fn(Summary)) {
   @tree.each_leaf(@pager, leaf => for entry in leaf { visit(entry.summary) })
   @old_tree.each_leaf(@pager, leaf => for entry in leaf { visit(entry.summary) })
