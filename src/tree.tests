@@ -122,6 +122,14 @@ test "a page that doesn't add up to its parent's entry is damage" {
   expect tree.add([0, 0], 0, edit pager) fails :bad_page(0)
 }
 
+test "a page with more baskets than a store can count is damage" {
+  var pager = tiny_pager(20)
+  most = Summary(summary.max_count, List.filled(2, summary.Column { sum: 0, squares: 0 }))
+  leaf = pager.write(Node { level: 0, entries: [Entry.of_cluster(most), Entry.of_cluster(most)] })
+  root = pager.write(Node { level: 1, entries: [Entry.of_page(most, leaf)] })
+  expect Tree.open(root, pager).clusters(pager) fails :bad_page(0)
+}
+
 test "a page at the wrong level is damage" {
   var pager = tiny_pager(200)
   basket = Summary.of_basket([1, 2])
