@@ -3,6 +3,8 @@ import system { FakeDisk }
 import tasks
 import ./helpers { scattered, tiny_layout, totals_of_baskets, totals_of_clusters }
 import ./model { Group }
+import ./node { Entry, Node }
+import ./summary { Column }
 
 with Fs, Disk, FileInfo, FileControl = FakeDisk.new()
 
@@ -502,4 +504,45 @@ test "a damaged store is reported, unless the damage is to nothing that it needs
   if is_cut { bytes.truncate(index) } else { bytes[index] ^= flipped }
   Fs.files["store"] = bytes
   expect (saved_clusters() catch Damage(_) { expected }) == expected
+}
+
+// A cluster with any totals that a page can be read with, often the largest.
+fn forged_cluster(edit rng: random.Rng) -> Summary {
+  count = 1 << min(rng.below(60), 48)
+  columns = List.filled_by(2, _ => Column {
+    sum: (i128(count) << rng.below(32)) * (rng.below(3) - 1),
+    squares: (i128(count) << rng.below(63)) * rng.below(2),
+  })
+
+  Summary(count, columns)
+}
+
+// Writes a leaf of them. Its entry has their total, if that can be counted.
+fn forged_leaf(edit rng: random.Rng, edit pager: Pager) -> Entry {
+  clusters = List.filled_by(1 + rng.below(4), _ => forged_cluster(edit rng))
+  var total = clusters[0]
+  for cluster in clusters[1..] {
+    if total.count + cluster.count <= max_count { total.add(cluster) }
+  }
+
+  link = pager.write(Node { level: 0, entries: clusters.map(cluster => Entry.of_cluster(cluster)) })
+  Entry.of_page(total, link)
+}
+
+test "whatever totals a file's pages have, it's refused or goes on counting" (seed: u64) {
+  var rng = random.new(seed), pager = helpers.tiny_pager(13)
+  entries = List.filled_by(1 + rng.below(3), _ => forged_leaf(edit rng, edit pager))
+  forged = Header {
+    layout: pager.layout,
+    width: Width.units(2_000_000_000_000_000 >> (8 * rng.below(4))),
+    baskets: entries.sum(entry => entry.summary.count),
+    tree: pager.write(Node { level: 1, entries }),
+  }
+
+  write_header(pager.file, forged, 0)
+  before = saved_clusters() catch Damage(_) { return }
+  baskets = scattered(20, 2147483647)
+  resume(baskets) catch TooManyBaskets(_) { return }
+  (was, added) = (totals_of_clusters(before), totals_of_baskets(baskets))
+  for at, total in totals_of_clusters(saved_clusters()) { expect total == was[at] + added[at] }
 }
