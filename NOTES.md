@@ -32,8 +32,8 @@
 - A rebuild raises the width limit by at least a thirty-second, and aims for the width at which half
   of the clusters could join a neighbor: the least at which, in half of the leaves that have more
   than one cluster, half of them could join another there. The limit never falls.
-- A store counts as damaged if it has a cluster that's wider than its limit, or a tree that leaves
-  too few free pages to add a basket.
+- A store counts as damaged if it has a cluster that's wider than its limit, a page with more
+  baskets than the format holds, or a tree that leaves too few free pages to add a basket.
 - A basket is saved about a second after it's read, or once a rebuild that's under way has ended. If
   an input can't be given again, a kill or Ctrl-C loses what wasn't saved.
 - A batch is unfinished from when a run has checked what was read of it before, until a run reaches

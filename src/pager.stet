@@ -8,7 +8,7 @@ import ./census { is_sound, is_within, unsaved }
 import ./layout { Layout, first_page_at }
 import ./node { Link, Node }
 import ./page
-import ./summary { Width }
+import ./summary { Width, max_count }
 
 pub type Damage = bad_page(u32) | bad_header | bad_tree(LogLine)
 
@@ -74,6 +74,7 @@ pub fn Pager.read(self, link: Link) -> Node {
   bytes = @file.read_exact(@layout.offset(link.page), @layout.page_bytes) else fail damage
   if crc.crc32c(0, bytes) != link.checksum { fail damage }
   node = page.decode(bytes, @layout, link) else fail damage
+  if node.entries.sum(entry => i128(entry.summary.count)) > max_count { fail damage }
   if node.level == 0 and not node.entries.all(entry => entry.summary.is_no_wider_than(@width)) {
     fail damage
   }

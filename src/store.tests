@@ -510,7 +510,7 @@ test "a damaged store is reported, unless the damage is to nothing that it needs
 fn forged_cluster(edit rng: random.Rng) -> Summary {
   count = 1 << min(rng.below(60), 48)
   columns = List.filled_by(2, _ => Column {
-    sum: (i128(count) << rng.below(32)) * (rng.below(3) - 1),
+    sum: i128(count) * ([i32.min_value(), i32.max_value()][rng.below(2)] >> rng.below(32)),
     squares: (i128(count) << rng.below(63)) * rng.below(2),
   })
 
