@@ -37,6 +37,8 @@ pub Layout is Bytes
 
 // Returns none if the allowance is too small for a tree.
 pub fn plan(allowance: Allowance, columns: Columns, spare: SparePercent) -> Layout? {
+  claim if result is some(layout) { first_page_at < layout.allowance == allowance }
+
   plan_with_pages(allowance, columns, spare, usual_page_bytes(columns))
 }
 
@@ -46,6 +48,8 @@ pub fn plan_with_pages(
   spare: SparePercent,
   page_bytes: PageBytes,
 ) -> Layout? {
+  claim if result is some(layout) { first_page_at < layout.allowance == allowance }
+
   var layout = Layout { allowance, columns, page_bytes, max_leaves: 0 }
 
   // More leaves never need fewer pages, so the largest number can be found a bit at a time.
@@ -72,7 +76,7 @@ pub fn entry_bytes(columns: Columns) -> Int { entry_head_bytes + columns * colum
 
 // Whether a store can work in this layout. One that's read from a file has to be asked.
 pub fn Layout.is_sound(self) -> Bool {
-  claim if result { @is_roomy() }
+  claim if result { @is_roomy() and first_page_at < @allowance }
 
   page_head_bytes + 4 * entry_bytes(@columns) <= @page_bytes and @max_leaves >= 3 and @has_room(0)
 }
@@ -151,10 +155,14 @@ pub spec fn Layout.levels_from(self, leaves: Int) -> Int {
 }
 
 pub spec fn Layout.most_pages(self, level: Int) -> Int {
+  claim result >= 0
+
   if level <= 0 { @max_leaves } else { @most_pages(level - 1) + @most_full_nodes(level) + 2 }
 }
 
 pub spec fn Layout.most_full_nodes(self, level: Int) -> Int {
+  claim result >= 0
+
   if level <= 0 { @max_leaves } else { @most_full_nodes(level - 1) / @least_entries() }
 }
 

@@ -64,6 +64,12 @@ pub fn Pager.set_used(edit self, pages: [u32], leaves: Size) {
 
 // Cuts off what an interrupted save added to the file.
 pub fn Pager.trim(self) {
+  claim before io.File.resize(_, size) {
+    any io.File.size(_) returned was { size < was }
+  }
+
+  claim never uses files except [files.read, io.File.resize]
+
   if @file.size() > @layout.offset(@end) { @file.resize(@layout.offset(@end)) }
 }
 
@@ -87,6 +93,8 @@ pub fn Pager.write(edit self, node: Node) -> Link {
   claim before io.File.write_at(_, at, data) {
     first_page_at <= at and at + data.size <= old @layout.allowance
   }
+
+  claim never uses files except [io.File.write_at]
 
   proved require is_within(node, @width)
 

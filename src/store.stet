@@ -8,7 +8,7 @@
 import io
 import ./census { stays_within }
 import ./header { Header, Progress }
-import ./layout { Layout, block_bytes }
+import ./layout { Layout, block_bytes, first_page_at }
 import ./locks
 import ./node { Limits }
 import ./pager { Damage, Pager }
@@ -61,6 +61,10 @@ pub spec fn Store.amount(self, which: Part) -> Int { @tree.amount(which) + @old_
 
 // Makes an empty store. It fails if the name is taken.
 pub fn create(path: Path, layout: Layout, width: Width) {
+  claim before io.save_new(_, data) { data.size == first_page_at }
+  claim before header.encode(written) { written.layout == layout }
+  claim never uses files except [io.save_new]
+
   block = header.encode(Header { layout, width })
   io.save_new(path, block + block)
 }
@@ -119,7 +123,8 @@ fn read_header(file: io.File) -> (Header, HeaderCopy) {
 }
 
 fn write_header(file: io.File, saved: Header, first: HeaderCopy) {
-  claim before io.File.write_at(_, at, data) { at + data.size <= layout.first_page_at }
+  claim before io.File.write_at(_, at, data) { at + data.size <= first_page_at }
+  claim never uses files except [io.File.write_at, io.File.sync, locks.try_lock]
 
   block = header.encode(saved)
   locks.lock_header(file, :exclusive)
@@ -133,7 +138,9 @@ fn write_header(file: io.File, saved: Header, first: HeaderCopy) {
 fn load(take file: io.File, saved: Header, cache_bytes: Size) -> Store {
   proved require saved.layout.is_roomy()
   claim if succeeds {
-    result.pager.width == saved.width and result.progress == saved.progress
+    result.pager.layout == saved.layout
+      and result.pager.width == saved.width
+      and result.progress == saved.progress
   }
 
   var pager = Pager(file, saved.layout, saved.width), usage = Usage {}
@@ -293,7 +300,8 @@ pub fn Store.save(edit self) {
 
   // The header has the store's limit and place in the input, and only follows its synced pages.
   claim before write_header(_, written, _) {
-    written.width == old @pager.width
+    written.layout == old @pager.layout
+      and written.width == old @pager.width
       and written.progress == old @progress
       and written.baskets == old @baskets
       and after Pager.write(_, _) returned _ { io.File.sync returned _ }

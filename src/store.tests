@@ -62,7 +62,7 @@ test "either copy of the header is enough, and a writer repairs the other" {
   Fs.files["store"][at] ^= 1
   expect saved_clusters() == clusters
   _ = open_to_write("store")
-  expect Fs.files["store"][..layout.first_page_at] == whole[..layout.first_page_at]
+  expect Fs.files["store"][..first_page_at] == whole[..first_page_at]
 }
 
 test "a header whose count isn't its tree's is damage" {
