@@ -113,6 +113,9 @@ type HeaderCopy = Int where 0 <= it <= 1
 // A save writes the first copy first, so that one is never the older.
 fn read_header(file: io.File) -> (Header, HeaderCopy) {
   claim if succeeds { result.0.layout.is_roomy() }
+  claim if succeeds {
+    last io.File.read_exact(_, at, _) returned _ and at == result.1 * block_bytes
+  }
 
   for number in 0..=1 {
     block = file.read_exact(number * block_bytes, block_bytes) else break
@@ -125,6 +128,12 @@ fn read_header(file: io.File) -> (Header, HeaderCopy) {
 fn write_header(file: io.File, saved: Header, first: HeaderCopy) {
   claim before io.File.write_at(_, at, data) { at + data.size <= first_page_at }
   claim never uses files except [io.File.write_at, io.File.sync, locks.try_lock]
+
+  // It begins with the copy that it's told to, and never has both unsynced.
+  claim before io.File.write_at(_, at, _) {
+    (io.File.write_at called or at == first * block_bytes)
+      and after io.File.write_at(_, _, _) returned _ { io.File.sync returned _ }
+  }
 
   block = header.encode(saved)
   locks.lock_header(file, :exclusive)
@@ -141,6 +150,8 @@ fn load(take file: io.File, saved: Header, cache_bytes: Size) -> Store {
     result.pager.layout == saved.layout
       and result.pager.width == saved.width
       and result.progress == saved.progress
+      and result.baskets == saved.baskets
+      and result.is_in_memory == (saved.tree is none and saved.old_tree is none)
   }
 
   var pager = Pager(file, saved.layout, saved.width), usage = Usage {}
@@ -174,6 +185,7 @@ pub fn Store.absorb(edit self, amounts: [Amount], progress: Progress) {
       == (old self).amount(which) + if succeeds { basket_amount(amounts, which) } else { 0 }
   }
 
+  claim @baskets == (old @baskets) + Int(succeeds)
   claim if succeeds { @progress == progress } else { @progress == old @progress }
 
   claim @pager.width >= old @pager.width

@@ -403,7 +403,7 @@ test "a power cut while a writer repairs a header loses nothing" {
   at = each(0, block_bytes) + 20
   Fs.files["store"][at] ^= 1
   Fs.garbles_torn_writes = true
-  (changes, seed) = (each(0..6), each(0..8))
+  (changes, seed) = (each(0..7), each(0..8))
   Disk.power_loss_after = changes
   resume(baskets) catch io.Error(_) {}
   Disk.restart(seed)
