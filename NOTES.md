@@ -5,13 +5,18 @@
   items or cents. The number of columns is fixed when the store is made.
 - **What is a cluster's width?** Taken to be the root mean square distance between two of its
   baskets. So the limit bounds the typical distance, and not the largest: a big, tight cluster can
-  take in an outlier.
+  take in an outlier. At width 3, 100,000 baskets of `0,0` take in one of `600,0`, so a small group
+  that comes late can vanish into a large one. The alternative is to limit a basket's distance from
+  the center too, which would need more clusters.
 - **Which clusters are a basket's candidates?** Those in the leaf that it reaches by following the
   nearest center at each level. A nearer cluster may be in another leaf.
 - **When has the page allowance run out?** When the tree has filled its share of the file. The rest
   is kept spare, because a save that survives a kill can't overwrite the pages of the last one.
 - **Is a last line with no newline a basket?** Taken to be no. A writer that was killed in the
   middle of `12,345` leaves `12,3`, and a basket can't be taken out again.
+- **How long may a line be?** Taken to be any length, so it's held in memory until its newline. An
+  input that has none, such as a gigabyte with only carriage returns, takes that much memory before
+  it's refused. The alternative is a limit, which would refuse a longer comment too.
 
 ## Rules that must always hold
 1. The clusters' counts, sums and sums of squares add up to exactly those of the baskets accepted.
@@ -34,6 +39,8 @@
   than one cluster, half of them could join another there. The limit never falls.
 - A store counts as damaged if it has a cluster that's wider than its limit, a page with more
   baskets than the format holds, or a tree that leaves too few free pages to add a basket.
+- The header is kept twice. Damage to one copy isn't reported, as it can't be told from a write that
+  a power cut tore. The other copy is used, and the next `absorb` repairs it.
 - A basket is saved about a second after it's read, or once a rebuild that's under way has ended. If
   an input can't be given again, a kill or Ctrl-C loses what wasn't saved.
 - A batch is unfinished from when a run has checked what was read of it before, until a run reaches

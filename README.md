@@ -57,14 +57,17 @@ back as it was written is only tested.
   written with one that is. A cluster that's read from a page is checked as it's read. The limit
   never falls while baskets are absorbed, and each rebuild raises it by more than a thirty-second.
 - **The allowance.** No page is written beyond the allowance, and no header beyond the first 8 KiB.
-  Apart from making the file and trimming it, nothing else writes to it.
+  Nothing else changes the file, apart from making it at 8 KiB and trimming it to a smaller size.
+  The allowance that's planned is the one asked for, and each header is given that of the last.
 - **Free pages.** A save has a free page for every node that has changed, and leaves none out. That
   holds because a step is only taken after a check that there's room for it. The check is proved to
   pass, in a rebuild too, from when an empty store is opened until its cache is first emptied.
   Each step of a rebuild moves at least one basket out of the old tree.
 - **The order of a save.** Its pages are synced before its header is written, and that has the
-  store's current limit, count and place in the input. A writer that opens a store syncs it,
-  rewrites the header starting with the copy that it didn't read, and syncs again.
+  store's current limit, count and place in the input. One copy of the header is synced before the
+  other is written. A writer that opens a store syncs it and its name, rewrites the header starting
+  with the copy that it didn't read, and syncs again. When a run ends, or stops at a bad line, its
+  last write has been synced.
 
 ## What's checked as it runs
 Each page that's read has to match the checksum, the level and the totals that its parent has for
@@ -82,4 +85,6 @@ save it. If any of that fails, the store is reported as damaged, and its last sa
 - The width that a rebuild aims for, to within a thousandth or two.
 - Resuming. A simulated run is stopped at each of its writes, by a kill, a power cut or a disk
   error, and has to end with the very same clusters. The built program is killed too.
-- Damaged files, commands that run at the same time, saving every second, and the cache's limit.
+- Batches: that a repeated command counts nothing twice, and that a stopped one holds up the next.
+- Damaged files, commands that run at the same time and how long they wait for each other, saving
+  every second, and the cache's limit.
