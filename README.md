@@ -58,7 +58,7 @@ back as it was written is only tested.
   never falls while baskets are absorbed, and each rebuild raises it by more than a thirty-second.
 - **The allowance.** No page is written beyond the allowance, and no header beyond the first 8 KiB.
   Nothing else changes the file, apart from making it at 8 KiB and trimming it to a smaller size.
-  The allowance that's planned is the one asked for, and each header is given that of the last.
+  A plan has the allowance that's asked for, and opening and saving pass it on unchanged.
 - **Free pages.** A save has a free page for every node that has changed, and leaves none out. That
   holds because a step is only taken after a check that there's room for it. The check is proved to
   pass, in a rebuild too, from when an empty store is opened until its cache is first emptied.
