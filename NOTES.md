@@ -1,42 +1,44 @@
 # Notes
 
 ## Open questions about the spec
-- **What is a basket?** Taken to be a row of whole numbers, one for each product category, such as
-  items or cents. The number of columns is fixed when the store is made.
-- **What is a cluster's width?** Taken to be the root mean square distance between two of its
-  baskets. So the limit bounds the typical distance, and not the largest: a big, tight cluster can
-  take in an outlier. At width 3, 100,000 baskets of `0,0` take in one of `600,0`, so a small group
-  that comes late can vanish into a large one. The alternative is to limit a basket's distance from
-  the center too, which would need more clusters.
-- **Which clusters are a basket's candidates?** Those in the leaf that it reaches by following the
-  nearest center at each level. A nearer cluster may be in another leaf.
-- **When has the page allowance run out?** When the tree has filled its share of the file. The rest
-  is kept spare, because a save that survives a kill can't overwrite the pages of the last one.
-- **Is a last line with no newline a basket?** Taken to be no. A writer that was killed in the
-  middle of `12,345` leaves `12,3`, and a basket can't be taken out again.
-- **How long may a line be?** Taken to be any length, so it's held in memory until its newline. An
-  input that has none, such as a gigabyte with only carriage returns, takes that much memory before
-  it's refused. The alternative is a limit, which would refuse a longer comment too.
+None.
 
 ## Rules that must always hold
 1. The clusters' counts, sums and sums of squares add up to exactly those of the baskets accepted.
    A split or a rebuild loses nothing and doubles nothing.
 2. After a kill, a power cut or a failed write, running the same command again counts each basket
    of the input once.
-3. A basket joins its nearest candidate cluster, and only if the width limit still holds. No
+3. A basket joins its nearest candidate cluster, and only if the width limit still holds. Nothing
+   joins a cluster whose center is farther from it than the limit, in a rebuild or outside one. No
    cluster is ever wider than the limit.
 4. The file is never larger than its allowance, even during an interrupted rebuild.
 5. A full store never turns a basket away. It widens its clusters and goes on.
 6. A damaged file is reported, and never shown as clusters.
 
 ## Other rules
+- A basket is a row of whole numbers, one for each product category, such as items or cents. The
+  number of columns is fixed when the store is made.
+- A cluster's width is the root mean square distance between two of its baskets.
+- A basket's candidates are the clusters in the leaf that it reaches by following the nearest center
+  at each level. A nearer cluster may be in another leaf. If the basket can't join the nearest
+  candidate, it starts its own cluster, and no other is tried.
+- The distance that's limited is the straight line to the center as it is before the join. It's
+  compared exactly, and one that equals the limit joins. For a cluster that a rebuild adds to the
+  new tree, it's the distance between the two centers, and the limit is the new one.
+- A store from before distances were limited keeps its clusters, and goes on under these rules, even
+  from the middle of a rebuild.
+- The page allowance has run out when the tree has filled its share of the file. The rest is kept
+  spare, because a save that survives a kill can't overwrite the pages of the last one.
+- A last line with no newline isn't a basket. A writer that was killed in the middle of `12,345`
+  leaves `12,3`, and a basket can't be taken out again.
 - Centers are compared as exact fractions. A tie for the nearest goes to the entry that comes first
   in its node.
 - The clusters depend only on the store's options and the baskets' order, and not on when it was
   saved or killed.
 - A rebuild raises the width limit by at least a thirty-second, and aims for the width at which half
   of the clusters could join a neighbor: the least at which, in half of the leaves that have more
-  than one cluster, half of them could join another there. The limit never falls.
+  than one cluster, half of them could join another there, by both width and distance. The limit
+  never falls.
 - A store counts as damaged if it has a cluster that's wider than its limit, a page with more
   baskets than the format holds, or a tree that leaves too few free pages to add a basket.
 - The header is kept twice. Damage to one copy isn't reported, as it can't be told from a write that
@@ -44,7 +46,7 @@
 - A basket is saved about a second after it's read, or once a rebuild that's under way has ended. If
   an input can't be given again, a kill or Ctrl-C loses what wasn't saved.
 - A batch is unfinished from when a run has checked what was read of it before, until a run reaches
-  the end of its input.
+  the end of its input. So Ctrl-C leaves it unfinished.
 - When a run stops at a bad line, all the lines before it are saved. A skipped line is never read
   again.
 - A second `absorb` on a store is refused while the first is running. `show` and `status` see the
