@@ -92,7 +92,7 @@ fn place(edit clusters: List<Entry>, cluster: Summary, width: Width, has_room: B
   }
 
   at = nearest(clusters, cluster)
-  if clusters[at].summary.can_join(cluster, width) {
+  if clusters[at].summary.fits_with(cluster, width) {
     clusters[at].join(cluster)
   } else if has_room {
     clusters.push(Entry.of_cluster(cluster))

@@ -117,12 +117,12 @@ pub fn Summary.distance(self, other: Summary) -> F64 {
 }
 
 // Whether the two groups together would be no wider than the limit. The answer is exact.
-pub fn Summary.can_join(self, other: Summary, limit: Width) -> Bool {
+pub fn Summary.fits_with(self, other: Summary, limit: Width) -> Bool {
   require other.columns.size == @columns.size
 
   claim result == fit_together(self, other, limit)
 
-  if @can_join_quickly(other, limit) is some(answer) { return answer }
+  if @fits_with_quickly(other, limit) is some(answer) { return answer }
 
   var joined = copy self
   joined.add(other)
@@ -130,7 +130,7 @@ pub fn Summary.can_join(self, other: Summary, limit: Width) -> Bool {
 }
 
 // The same test in 128 bits. Returns none if the numbers are too large for that.
-fn Summary.can_join_quickly(self, other: Summary, limit: Width) -> Bool? {
+fn Summary.fits_with_quickly(self, other: Summary, limit: Width) -> Bool? {
   require other.columns.size == @columns.size
 
   claim if result is some(answer) { answer == fit_together(self, other, limit) }

@@ -22,8 +22,8 @@ test "a summary has the count, sums and squares of its baskets" {
 
 test "two baskets are as wide as the distance between them" {
   (a, b) = (Summary.of_basket([0, 0]), Summary.of_basket([3, 4]))
-  expect a.can_join(b, 5) and not a.can_join(b, 4.999)
-  expect a.can_join(a, 0)
+  expect a.fits_with(b, 5) and not a.fits_with(b, 4.999)
+  expect a.fits_with(a, 0)
   expect a.joined_width(b) == 5.0
 }
 
@@ -47,18 +47,18 @@ test "the width is the root mean square distance over all pairs of baskets" (
 
   cluster = summarize(amounts(first), rest.map(pair => amounts(pair)))
   basket = Summary.of_basket(amounts(added))
-  expect cluster.can_join(basket, Width.units(least))
-  expect least == 0 or not cluster.can_join(basket, Width.units(least - 1))
+  expect cluster.fits_with(basket, Width.units(least))
+  expect least == 0 or not cluster.fits_with(basket, Width.units(least - 1))
   expect (cluster.joined_width(basket) * 1000.0 - F64(least)).abs() <= 1.001
 }
 
 test "the test is exact for numbers that overflow 128 bits" {
   (low, high) = (copies(1 << 47, -2147483648), copies(1 << 47, 2147483647))
-  expect low.can_join_quickly(high, 1) is none
+  expect low.fits_with_quickly(high, 1) is none
 
   // Half of the pairs are 2^32 - 1 apart, so the width is about that over the root of two.
-  expect low.can_join(high, 3_037_000_499.269) and not low.can_join(high, 3_037_000_499.268)
-  expect high.can_join(high, 0)
+  expect low.fits_with(high, 3_037_000_499.269) and not low.fits_with(high, 3_037_000_499.268)
+  expect high.fits_with(high, 0)
 }
 
 test "the rough width is as good for large amounts as for small ones" {

@@ -37,7 +37,7 @@ test "it's raised by a thirty-second, however little the clusters need" {
 test "the limit can be raised until any two baskets join" {
   (low, high) = (List.filled(65_535, i32.min_value()), List.filled(65_535, i32.max_value()))
   widest: Width = 1_100_000_000_000
-  expect Summary.of_basket(low).can_join(Summary.of_basket(high), widest)
+  expect Summary.of_basket(low).fits_with(Summary.of_basket(high), widest)
   expect raised(widest, 0.0) > widest
 }
 
