@@ -46,6 +46,13 @@ fn Group.distance(self, other: Group) -> (i128, i128) {
   (total, @count * @count * other.count * other.count)
 }
 
+// Together they have to be within the limit, and so does the distance between their centers.
+pub fn Group.can_join(self, other: Group, width: Width) -> Bool {
+  (numerator, denominator) = @distance(other)
+  @plus(other).is_within(width)
+    and 1_000_000 * numerator <= i128(width.units) * width.units * denominator
+}
+
 fn first_nearest(entries: [Entry], to: Group) -> Entry {
   var best = 0
   for at, entry in entries {
@@ -93,7 +100,7 @@ pub fn after_adding(
   if not all.is_empty() {
     leaf = nearest_leaf(root, added, pager)
     candidate = of_summary(first_nearest(leaf.entries, added).summary)
-    if candidate.plus(added).is_within(width) {
+    if candidate.can_join(added, width) {
       all.remove(all.find(candidate) else panic("the leaf is in the tree"))
       return (all + [candidate.plus(added)]).sorted()
     }

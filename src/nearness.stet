@@ -1,13 +1,20 @@
 // Which of two groups has its center nearer to a third's. Floats settle that quickly, unless it's
-// too close to call. Then it's worked out exactly, so that rounding never breaks a tie.
+// too close to call. Then it's worked out exactly, so that rounding never breaks a tie. Whether two
+// centers are near enough to join is always worked out exactly.
 import big { Integer }
-import ./summary { Summary }
+import ./summary { Summary, Width }
 
 // Whether a's center is strictly nearer than b's.
 pub spec fn is_nearer(a: Summary, b: Summary, to: Summary) -> Bool {
   opaque
   columns = to.columns.size
   gap(a, to, columns) * (b.count * b.count) < gap(b, to, columns) * (a.count * a.count)
+}
+
+// Whether the distance between the centers is at most the limit, whose units are thousandths.
+pub spec fn are_close(a: Summary, b: Summary, limit: Width) -> Bool {
+  reach = limit.units * a.count * b.count
+  1_000_000 * gap(a, b, b.columns.size) <= reach * reach
 }
 
 // The square of the distance between two centers over the first `columns` columns. It's multiplied
@@ -46,6 +53,23 @@ pub fn compare_exactly(a: Summary, b: Summary, to: Summary) -> Int {
   }
 
   large_gap(a, to, b.count).compare(large_gap(b, to, a.count))
+}
+
+// Whether the two centers are no farther apart than the limit.
+pub fn is_within_reach(a: Summary, b: Summary, limit: Width) -> Bool {
+  require a.columns.size == b.columns.size
+
+  claim result == are_close(a, b, limit)
+
+  counts = i128(a.count) * b.count
+  if small_gap(a, b, 1000) is some(scaled)
+      and counts.checked_mul(limit.units) is some(product)
+      and Int.of(product) is some(reach) {
+    return scaled <= i128(reach) * reach
+  }
+
+  large_reach = Integer.from_i128(counts).mul_int(limit.units)
+  large_gap(a, b, 1000).compare(large_reach.mul(large_reach)) <= 0
 }
 
 // The gap times the square of `scale`, or none if that takes more than 128 bits.

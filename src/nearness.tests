@@ -58,3 +58,15 @@ test "the margin covers any two groups" (
   [a, b, to] = groups else panic("there are three")
   expect compare_exactly(a, b, to) < 0 or is_within_margin(a, b, to)
 }
+
+test "a distance that equals the limit is within reach, and the least bit more isn't" {
+  (count, other_count) = (each(1, 3, 1 << 20, max_count), each(1, 7, max_count))
+  distance = each(0, 5, 2_000_000_000)
+
+  // In four columns, the distance is twice that in each.
+  to = centered(other_count, 2147483646 - distance, 0, 4)
+  limit = Width(2 * distance)
+  expect is_within_reach(centered(count, 2147483646, 0, 4), to, limit)
+  expect not is_within_reach(centered(count, 2147483646, 1, 4), to, limit)
+  expect distance == 0 or not is_within_reach(centered(count, 2147483646, 0, 4), to, limit - 0.001)
+}

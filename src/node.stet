@@ -5,6 +5,7 @@ import ./census {
   has_unsaved_child, is_noted, is_sound, is_sound_in, unsaved, unsaved_below, unsaved_in,
 }
 import ./layout { Layout }
+import ./nearness { are_close, is_within_reach }
 import ./pager { Damage, Pager }
 import ./room {
   Kind, changes_one, has_grown, is_as_filled, is_counted, is_filled, is_filled_in, leaves_due,
@@ -32,8 +33,8 @@ pub type Entry { pub readonly summary: Summary, pub readonly below: Below }
 // A leaf is at level 0. `saved` is none if the node has changed since the last save.
 pub data Node { level: Size, entries: List<Entry>, saved: Link? = none }
 
-// What a cluster may do as it's added: grow to this width, and split a leaf if there are fewer
-// than this many.
+// What a cluster may do as it's added: join another within this width and distance, and split a
+// leaf if there are fewer than this many.
 pub data Limits { width: Width, leaves: Int }
 
 // What these entries hold together of one count, sum or sum of squares.
@@ -65,8 +66,9 @@ fn total(entries: [Entry]) -> Summary {
   sum
 }
 
-// Joins the cluster to the nearest of a leaf's, if the width limit allows. Otherwise it becomes one
-// more, if there's room. Returns false if it did neither.
+// Joins the cluster to the nearest of a leaf's, if their joined width and the distance between them
+// are both within the limit. Otherwise it becomes one more, if there's room. Returns false if it
+// did neither.
 fn place(edit clusters: List<Entry>, cluster: Summary, width: Width, has_room: Bool) -> Bool {
   claim every which: Part {
     held(clusters, which)
@@ -75,6 +77,7 @@ fn place(edit clusters: List<Entry>, cluster: Summary, width: Width, has_room: B
 
   spec chosen = nearest(old clusters, cluster)
   spec joins = fit_together((old clusters)[chosen].summary, cluster, width)
+    and are_close((old clusters)[chosen].summary, cluster, width)
   claim result == (joins or has_room)
   claim if joins {
     clusters.size == (old clusters).size
@@ -92,7 +95,8 @@ fn place(edit clusters: List<Entry>, cluster: Summary, width: Width, has_room: B
   }
 
   at = nearest(clusters, cluster)
-  if clusters[at].summary.fits_with(cluster, width) {
+  candidate = clusters[at].summary
+  if candidate.fits_with(cluster, width) and is_within_reach(candidate, cluster, width) {
     clusters[at].join(cluster)
   } else if has_room {
     clusters.push(Entry.of_cluster(cluster))

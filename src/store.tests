@@ -329,6 +329,23 @@ test "a rebuild joins the clusters that the new limit allows" {
   expect store.clusters().size == 21
 }
 
+test "a rebuild only joins two clusters if their centers are within the new limit" {
+  // The two pairs set the new limit at 10. The other two would be about 2 wide together.
+  create("store", layout.plan(1 << 20, 2, 25) else panic("a megabyte is enough"), 0)
+  var store = open_to_write("store")
+  (distance, big_comes_first) = (each(10, 11), each(true, false))
+  (big, small) = (List.filled(100, Amount(0)), List.filled(2, Amount(distance)))
+  for amount in [1000, 1010, 2000, 2010] + if big_comes_first { big + small } else { small + big } {
+    store.absorb([amount, 0], Progress {})
+  }
+
+  store.start_rebuild()
+  store.finish_rebuild()
+  expect store.pager.width == 10
+  expect store.clusters().map(cluster => Int(cluster.count)).sorted()
+    == if distance == 10 { [2, 2, 102] } else { [2, 2, 2, 100] }
+}
+
 // Enough baskets to rebuild a small tree twice, and what they come to if nothing goes wrong.
 fn undisturbed_run() -> (List<[Amount; 2]>, List<Summary>) {
   baskets = scattered(45, 1000)

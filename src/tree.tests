@@ -42,6 +42,22 @@ test "a basket that's too far from the nearest cluster doesn't join another" {
   expect clusters_of([0, 0, 0, 0, 0, 0, 0, 0, 0, 10, 6], 3) == [(1, 6), (1, 10), (9, 0)]
 }
 
+test "a basket doesn't join a big cluster from farther away than the limit" {
+  zeros = List.filled(100, Amount(0))
+  expect clusters_of(zeros + [3], 3) == [(101, 3)]
+  expect clusters_of(zeros + [3], 2.999) == [(1, 3), (100, 0)]
+
+  // It's 3.03 from the center as it is, though it would be just 3 from the center after the join.
+  expect clusters_of(zeros[1..] + [-3, 3], 3) == [(1, 3), (100, -3)]
+}
+
+test "a basket that would make the nearest cluster too wide doesn't join another in reach" {
+  // 14 is 9 from the center of 0 and 10, and 10 from the nine at 24, which could take it in.
+  nine = List.filled(9, Amount(24))
+  expect clusters_of(nine + [0, 10, 14], 10) == [(1, 14), (2, 10), (9, 216)]
+  expect clusters_of(nine + [14], 10) == [(10, 230)]
+}
+
 // Follows the nearest center down from this node, in exact fractions, along the first column.
 fn nearest_candidate(node: Node, amount: Amount) -> Summary {
   var best = node.entries[0]

@@ -1,6 +1,7 @@
 import system { FakeDisk }
 import ./helpers { scattered, tiny_pager }
 import ./model { Group }
+import ./nearness
 import ./node { Limits, Node }
 import ./summary { Amount, Summary }
 
@@ -38,6 +39,7 @@ test "the limit can be raised until any two baskets join" {
   (low, high) = (List.filled(65_535, i32.min_value()), List.filled(65_535, i32.max_value()))
   widest: Width = 1_100_000_000_000
   expect Summary.of_basket(low).fits_with(Summary.of_basket(high), widest)
+  expect nearness.is_within_reach(Summary.of_basket(low), Summary.of_basket(high), widest)
   expect raised(widest, 0.0) > widest
 }
 
