@@ -23,12 +23,14 @@ fn raised(width: Width, wanted: F64) -> Width {
   Width.units(max(units, width.units + width.units / 32 + 1))
 }
 
-// For each of a leaf's clusters, the least width at which it could join another.
+// For each of a leaf's clusters, the least limit at which it could join another. That has to cover
+// both their joined width and the distance between their centers.
 fn narrowest_joins(leaf: [Entry]) -> List<F64> {
   var widths = List.filled(leaf.size, F64.infinity())
   for a in 0..leaf.size {
     for b in 0..a {
-      width = leaf[a].summary.joined_width(leaf[b].summary)
+      (one, other) = (leaf[a].summary, leaf[b].summary)
+      width = max(one.joined_width(other), one.distance(other).sqrt())
       widths[a] = min(widths[a], width)
       widths[b] = min(widths[b], width)
     }

@@ -29,6 +29,16 @@ test "it does that for half of the leaves, leaving out those of one cluster" {
   expect width_after([[0, 90], [200, 210], [400, 440], [600, 620]]) == 20
 }
 
+test "it allows for the distance between two clusters, if that's more than their joined width" {
+  var pager = tiny_pager(100), tree = Tree.empty()
+  limits = Limits { width: 0, leaves: pager.layout.max_leaves }
+  for basket in List.filled(100, [Amount(0), 0]) + [[30, 40]] {
+    expect tree.insert(Summary.of_basket(basket), limits, edit pager)
+  }
+
+  expect next_width(tree, 0, pager) == 50  // Together they'd be about 7 wide.
+}
+
 test "it's raised by a thirty-second, however little the clusters need" {
   expect width_after([[0, 8]], 64) == 66.001
   expect width_after([[0], [8]], 64) == 66.001
@@ -50,7 +60,7 @@ fn half_could_join(leaves: [List<Group>], width: Width) -> Bool {
     for at, cluster in leaf {
       var others = copy leaf
       others.remove(at)
-      if others.any(other => cluster.plus(other).is_within(width)) { joining += 1 }
+      if others.any(other => cluster.can_join(other, width)) { joining += 1 }
     }
 
     2 * joining >= leaf.size
