@@ -346,6 +346,28 @@ test "a rebuild only joins two clusters if their centers are within the new limi
     == if distance == 10 { [2, 2, 102] } else { [2, 2, 2, 100] }
 }
 
+test "a store from before distances were limited goes on from the middle of a rebuild" {
+  // The basket at 20 has joined from beyond the limit, and the limit was chosen by width alone.
+  create("store", tiny_layout(26), 3)
+  var store = open_to_write("store"), lopsided = Summary.of_basket([20, 0])
+  for _ in 0..99 { lopsided.add(Summary.of_basket([0, 0])) }
+  for cluster in [lopsided, Summary.of_basket([-10, 0]), Summary.of_basket([-13, 0])] {
+    expect store.try_to_add(cluster)
+  }
+
+  store.baskets = 102
+  store.pager.widen(4)
+  store.old_tree = replace(edit store.tree, Tree.empty())
+  store.old_tree.move_last(edit store.tree, 4, edit store.pager)
+  store.save()
+  _ = take store
+  expect open_to_read("store").is_rebuilding()
+
+  resume([[0, 5], [0, -3]])
+  expect saved_clusters().map(cluster => (Int(cluster.count), cluster.columns[0].sum)).sorted()
+    == [(1, 0), (2, -23), (101, 20)]
+}
+
 // Enough baskets to rebuild a small tree twice, and what they come to if nothing goes wrong.
 fn undisturbed_run() -> (List<[Amount; 2]>, List<Summary>) {
   baskets = scattered(45, 1000)
