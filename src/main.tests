@@ -198,6 +198,22 @@ test "a line that may be cut short waits for its newline" with scenarios {
   })
 }
 
+const longest_line = 1_048_576
+
+fn too_long(number: Int) -> Text { "line {number}: it's too long, at more than 1048576 bytes" }
+
+test "a line is refused as soon as it's too long, without waiting for its newline" with scenarios {
+  with_store(() => {
+    process = start_command("absorb s")
+    process.type_text("1,1\n" + "1,1\r".repeat(longest_line / 4))
+    expect process.wait_for_exit(5s) is none and sums() == "1,1,1,1,1\n"
+
+    process.type_text("1")
+    expect process.wait_for_exit(100ms) == 1
+    expect process.stderr() == "clusters: {too_long(2)}\n"
+  })
+}
+
 test "an unfinished batch isn't dropped by accident" with scenarios {
   with_store(() => {
     expect run_command("absorb s", input: each("x\n", "1,1", "# a\nx\n")).exit_code == 1
