@@ -23,6 +23,11 @@ claim never uses files except [
   pager.Pager.trim,
 ]
 
+// However long a line is, no more of the input is asked for at once than a mebibyte and a newline.
+// The reader's buffer only grows to fit what's asked for, and there's no other way to read from it.
+claim before io.Reader.fill(_, size) { size <= 1_048_577 }
+claim never uses Stdin except [io.reader_or_stdin, io.Reader.fill]
+
 // Groups similar shopping baskets into clusters, in a file of a fixed size.
 type Command =
   | create(store: cli.File, Create)  // make an empty store

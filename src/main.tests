@@ -214,6 +214,76 @@ test "a line is refused as soon as it's too long, without waiting for its newlin
   })
 }
 
+// Each is padded with spaces to the size that's wanted.
+table Line         | start: Str | end: Str | baskets: Int {
+  basket           | "1,1"      | ""       | 1
+  late_basket      | ""         | "1,1"    | 1
+  basket_with_crlf | "1,1"      | "\r"     | 1
+  blank            | ""         | ""       | 0
+  comment          | "#"        | ""       | 0
+}
+
+fn Line.padded(self, size: Size) -> Text {
+  @start + " ".repeat(size - @start.size - @end.size) + @end
+}
+
+fn lines_read() -> Int? {
+  (try run_command("status s").stdout.cut_text("lines read: ").1).trim().to_int()
+}
+
+test "any kind of line can be as long as the limit" with scenarios {
+  with_store(() => {
+    line = each(Line.all)
+    write_file("in", "1,1\n{line.padded(longest_line)}\n1,1\n")
+    baskets = 2 + line.baskets
+    expect run_command("absorb s in") == printed("absorbed {baskets} baskets, {baskets} in all\n")
+  })
+}
+
+test "any that's longer stops the run, or is skipped as one line and resumed past" with scenarios {
+  set_time_limit(120s)
+  with_store(() => {
+    size = each(longest_line + 1, 2 * longest_line + 200_000)
+    input = "1,1\n{each(Line.all).padded(size)}\n1,2\n"
+    write_file("in", input)
+    expect run_command("absorb s in") == refusal(too_long(2))
+    expect sums() == "1,1,1,1,1\n" and lines_read() == 1
+
+    expect run_command("absorb s in --skip-invalid") == CommandResult {
+      stdout: "absorbed 1 basket, 2 in all\n",
+      stderr: "clusters: skipped {too_long(2)}\n",
+    }
+
+    expect sums() == "2,2,3,2,5\n" and lines_read() == 3
+    write_file("in", input + "1,3\n")
+    expect run_command("absorb s in") == printed("absorbed 1 basket, 3 in all\n")
+  })
+}
+
+test "a line that's too long is held back if the input ends, or the run is killed, inside it"
+    with scenarios {
+  set_time_limit(120s)
+  with_store(() => {
+    input = "1,1\n" + each(Line.basket, :blank).padded(longest_line + each(1, 200_000))
+    if each(true, false) {
+      expect run_command("absorb s --skip-invalid", input: input)
+        == refusal("line 2 has no newline, so it may be cut short. End it, and run this again")
+    } else {
+      process = start_command("absorb s --skip-invalid")
+      process.type_text(input)
+      _ = tasks.sleep(2s)
+      process.signal(:kill)
+      expect process.stderr() == ""
+    }
+
+    // The rest of the line mustn't be taken for a basket.
+    expect sums() == "1,1,1,1,1\n" and lines_read() == 1
+    expect run_command("absorb s --skip-invalid", input: input + "7,7\n1,2\n").stderr
+      == "clusters: skipped {too_long(2)}\n"
+    expect sums() == "2,2,3,2,5\n" and lines_read() == 3
+  })
+}
+
 test "an unfinished batch isn't dropped by accident" with scenarios {
   with_store(() => {
     expect run_command("absorb s", input: each("x\n", "1,1", "# a\nx\n")).exit_code == 1
