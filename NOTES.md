@@ -14,6 +14,7 @@ None.
 4. The file is never larger than its allowance, even during an interrupted rebuild.
 5. A full store never turns a basket away. It widens its clusters and goes on.
 6. A damaged file is reported, and never shown as clusters.
+7. However long a line is, `absorb` holds no more than a few megabytes for it.
 
 ## Other rules
 - A basket is a row of whole numbers, one for each product category, such as items or cents. The
@@ -49,6 +50,10 @@ None.
   the end of its input. So Ctrl-C leaves it unfinished.
 - When a run stops at a bad line, all the lines before it are saved. A skipped line is never read
   again.
+- A line that's too long stops the run as soon as it passes the limit. With `--skip-invalid`, it's
+  reported once its newline comes, and counts as one line. If the input ends first, it's held back
+  with exit 1 for having no newline, even if it's blank so far. Lines that a store has already read
+  aren't held to the limit when it resumes.
 - A second `absorb` on a store is refused while the first is running. `show` and `status` see the
   latest save, even one from the middle of a rebuild, and the next save waits while they read. Any
   that start during that wait go after the save.

@@ -21,8 +21,9 @@ Build it with `stet build -o tmp/clusters`, and put that on your PATH. Then:
   limit, 0 by default. A cluster's width is the root mean square distance between two of its baskets.
 - **`absorb STORE [INPUT]`** adds baskets from a file or standard input. Each is a line of 32-bit
   whole numbers with commas between them, and has to end with a newline. Blank lines and those that
-  begin with `#` are ignored. An invalid line, such as a heading, stops the run unless you pass
-  `--skip-invalid`.
+  begin with `#` are ignored. Any line may have up to 1,048,576 bytes before its newline, counting a
+  carriage return. An invalid line, such as a heading or one that's too long, stops the run unless
+  you pass `--skip-invalid`.
 - **`show STORE`** prints each cluster's size and center, the largest first. With `--sums`, it prints
   the size, the exact sums and then the sums of squares. It works while `absorb` is running.
 - **`status STORE`** checks every page in use, and prints the counts, the width limit and how much

@@ -1,11 +1,15 @@
 // A line of input: a basket's amounts, with commas between them.
 import ./summary { Amount }
 
-pub type Problem = wrong_columns(found: Size, expected: Size) | bad_amount(column: Size)
+// The most that a line may have before its newline, counting any carriage return.
+pub const max_line_bytes = 1 << 20
+
+pub type Problem = too_long | wrong_columns(found: Size, expected: Size) | bad_amount(column: Size)
 
 pub Problem is Shown {
   fn text(self) -> LogLine {
     match self {
+      :too_long => "it's too long, at more than {max_line_bytes} bytes"
       :wrong_columns(found, expected) => "the store has {expected} columns, and this has {found}"
       :bad_amount(column) => "column {column} isn't a whole number from -2147483648 to 2147483647"
     }

@@ -5,7 +5,7 @@
 import crc
 import io
 import tasks
-import ./basket
+import ./basket { max_line_bytes }
 import ./header { Progress }
 import ./store { Store }
 
@@ -88,12 +88,23 @@ fn skip_what_was_read(edit input: io.Reader, progress: Progress) {
 
 fn absorb_lines(edit store: Store, edit input: io.Reader, options: Options) {
   var save_at = Clock.monotonic() + save_interval, searched = 0
+
+  // The store's progress, plus what has been dropped of a line that's too long. The store only
+  // moves on by whole lines, so that the rest of one is never taken for another.
+  var seen = store.progress
   loop {
     while input.buffered()[searched..].find('\n') is some(at) {
       size = searched + at + 1
-      absorb_line(edit store, input.buffered()[..size], options)
+      absorb_line(edit store, seen, input.buffered()[..size], options)
       input.skip(size)
+      seen = store.progress
       searched = 0
+    }
+
+    if input.buffered().size > max_line_bytes {
+      if not options.skips_invalid { fail Stop.invalid_line(seen.lines + 1, :too_long) }
+      seen = past(seen, input.buffered())
+      input.skip(input.buffered().size)
     }
 
     searched = input.buffered().size
@@ -105,25 +116,29 @@ fn absorb_lines(edit store: Store, edit input: io.Reader, options: Options) {
     if fill(edit input, searched + 1) == searched { break }
   }
 
-  if not input.buffered().trim().is_empty() { fail Stop.unended_line(store.progress.lines + 1) }
+  if seen != store.progress or not input.buffered().trim().is_empty() {
+    fail Stop.unended_line(seen.lines + 1)
+  }
 }
 
-fn absorb_line(edit store: Store, line: [u8], options: Options) {
-  before = store.progress
-  after = Progress {
-    ..before,
-    lines: before.lines + 1,
-    bytes: before.bytes + line.size,
-    checksum: crc.crc64(before.checksum, line),
-  }
-
-  parsed = basket.parse(line, store.pager.layout.columns) catch problem {
+// `line` goes from `seen` through the newline. That's all of it, unless it's too long.
+fn absorb_line(edit store: Store, seen: Progress, line: [u8], options: Options) {
+  after = Progress { ..past(seen, line), lines: seen.lines + 1 }
+  parsed = {
+    if after.bytes - store.progress.bytes - 1 > max_line_bytes { fail basket.Problem.too_long }
+    basket.parse(line, store.pager.layout.columns)
+  } catch problem {
     if not options.skips_invalid { fail Stop.invalid_line(after.lines, problem) }
     Log.line("clusters: skipped line {after.lines}: {problem}")
     none
   }
 
   if parsed is some(amounts) { store.absorb(amounts, after) } else { store.advance(after) }
+}
+
+fn past(progress: Progress, bytes: [u8]) -> Progress {
+  checksum = crc.crc64(progress.checksum, bytes)
+  Progress { ..progress, bytes: progress.bytes + bytes.size, checksum }
 }
 
 // Whether more of the input, or its end, comes before the deadline. If the read fails for another
