@@ -80,10 +80,11 @@ test "the clusters are printed, the largest first" with scenarios {
 test "a basket joins a big cluster from as far as the limit, and no farther" with scenarios {
   with_tool(() => {
     expect run_command("create s --columns 2 --size 1M --width 5") == CommandResult {}
-    expect run_command("absorb s", input: "0,0\n".repeat(1000) + "3,4\n100,0\n105,0\n").exit_code
-      == 0
+    expect run_command("absorb s", input: "0,0\n".repeat(1000) + "3,4\n100,0\n105,0\n")
+      == printed("absorbed 1003 baskets, 1003 in all\n")
     expect run_command("show s") == printed("1001,0.003,0.004\n2,102.500,0.000\n")
-    expect run_command("absorb s --batch 2", input: "-3,-4\n107,0\n1,1\n").exit_code == 0
+    expect run_command("absorb s --batch 2", input: "-3,-4\n107,0\n1,1\n")
+      == printed("absorbed 3 baskets, 1006 in all\n")
     expect run_command("show s")
       == printed("1002,0.004,0.005\n2,102.500,0.000\n1,-3.000,-4.000\n1,107.000,0.000\n")
   })
@@ -92,8 +93,12 @@ test "a basket joins a big cluster from as far as the limit, and no farther" wit
 test "a basket that's one past a limit of billions starts its own cluster" with scenarios {
   with_tool(() => {
     expect run_command("create s --columns 1 --size 1M --width 2000000000") == CommandResult {}
-    expect run_command("absorb s", input: "2147483647\n".repeat(3) + "147483646\n")
-      == printed("absorbed 4 baskets, 4 in all\n")
+    input = "1,2\n" + "2147483647\n".repeat(3) + "147483646\n"
+    expect run_command("absorb s --skip-invalid", input: input) == CommandResult {
+      stdout: "absorbed 4 baskets, 4 in all\n",
+      stderr: "clusters: skipped line 1: the store has 1 column, and this has 2\n",
+    }
+
     expect run_command("show s") == printed("3,2147483647.000\n1,147483646.000\n")
   })
 }
