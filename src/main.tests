@@ -103,6 +103,32 @@ test "a basket that's one past a limit of billions starts its own cluster" with 
   })
 }
 
+// Each number in the output is plain digits, and a noun after one is singular just if it's 1.
+fn expect_plain_counts(result: CommandResult) {
+  words = (result.stdout + result.stderr).words().list()
+  for at, word in words {
+    if not word.bytes.any(byte => byte.is_digit()) { continue }
+    digits = word.trim_chars(ascii_set(",:"))
+    expect digits.bytes.all(byte => byte.is_digit())
+    if digits == word and words.get(at + 1) is some(next) and next != "in" {
+      expect next.trim_suffix(",").ends_with("s") == (word != "1")
+    }
+  }
+}
+
+test "whatever the counts, absorb's messages have plain digits and the right nouns" with scenarios {
+  with_tool(() => {
+    (columns, baskets) = (each(1, 2, 1000), each(0, 1, 2, 1000))
+    expect run_command("create s --columns {columns} --size 8M").exit_code == 0
+    expect_plain_counts(run_command("absorb s", input: "0,".repeat(1000) + "0\n"))
+
+    basket = "0,".repeat(columns - 1) + "0\n"
+    result = run_command("absorb s", input: basket.repeat(baskets))
+    expect result.exit_code == 0
+    expect_plain_counts(result)
+  })
+}
+
 test "an input that's given again is only read where it has grown" with scenarios {
   with_store(() => {
     expect run_command("absorb s", input: "1,1\n") == printed("absorbed 1 basket, 1 in all\n")
