@@ -10,6 +10,7 @@ pub Problem is Shown {
   fn text(self) -> LogLine {
     match self {
       :too_long => "it's too long, at more than {max_line_bytes} bytes"
+      :wrong_columns(found, 1) => "the store has 1 column, and this has {found}"
       :wrong_columns(found, expected) => "the store has {expected} columns, and this has {found}"
       :bad_amount(column) => "column {column} isn't a whole number from -2147483648 to 2147483647"
     }

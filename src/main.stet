@@ -83,7 +83,8 @@ fn absorb(path: Path, input_path: Path?, options: Absorb) {
   })
 
   added = opened.baskets - before
-  Console.print("absorbed {added.with_noun("basket", "baskets")}, {opened.baskets} in all")
+  noun = if added == 1 { "basket" } else { "baskets" }
+  Console.print("absorbed {added} {noun}, {opened.baskets} in all")
 }
 
 // The store is closed before anything is printed, so that a slow reader can't hold up a writer.
