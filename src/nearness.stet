@@ -17,6 +17,14 @@ pub spec fn are_close(a: Summary, b: Summary, limit: Width) -> Bool {
   1_000_000 * gap(a, b, b.columns.size) <= reach * reach
 }
 
+// Whether the two groups' average amounts differ by at most the limit, in every column.
+pub spec fn are_alike(a: Summary, b: Summary, limit: Width) -> Bool {
+  reach = limit.units * a.count * b.count
+  a.columns.size == b.columns.size and every at, column in a.columns {
+    -reach <= 1000 * (column.sum * b.count - b.columns[at].sum * a.count) <= reach
+  }
+}
+
 // The square of the distance between two centers over the first `columns` columns. It's multiplied
 // by the squares of both counts, which makes it a whole number.
 pub spec fn gap(a: Summary, b: Summary, columns: Int) -> Int {
@@ -103,6 +111,38 @@ fn large_gap(a: Summary, b: Summary, scale: Int) -> Integer {
   }
 
   total.mul(Integer.from_i128(i128(scale) * scale))
+}
+
+pub proof fn close_means_alike(a: Summary, b: Summary, limit: Width) {
+  require a.columns.size == b.columns.size, are_close(a, b, limit)
+
+  claim are_alike(a, b, limit)
+
+  gap_covers_each_column(a, b, b.columns.size)
+  reach = limit.units * a.count * b.count
+  prove every at, column in a.columns {
+    -reach <= 1000 * (column.sum * b.count - b.columns[at].sum * a.count) <= reach
+  } by {
+    roots_are_ordered(column.sum * b.count - b.columns[at].sum * a.count, reach)
+  }
+}
+
+proof fn roots_are_ordered(difference: Int, reach: Int) {
+  require reach >= 0, 1_000_000 * (difference * difference) <= reach * reach
+
+  claim -reach <= 1000 * difference <= reach
+}
+
+proof fn gap_covers_each_column(a: Summary, b: Summary, columns: Size) {
+  require columns <= a.columns.size == b.columns.size
+
+  claim gap(a, b, columns) >= 0
+  claim every at in 0..columns {
+    difference = a.columns[at].sum * b.count - b.columns[at].sum * a.count
+    difference * difference <= gap(a, b, columns)
+  }
+
+  if columns > 0 { gap_covers_each_column(a, b, columns - 1) }
 }
 
 // Nearness is an order: if a is nearer than c, then any b is farther than a or nearer than c.

@@ -5,7 +5,7 @@ import ./census {
   has_unsaved_child, is_noted, is_sound, is_sound_in, unsaved, unsaved_below, unsaved_in,
 }
 import ./layout { Layout }
-import ./nearness { are_close, is_within_reach }
+import ./nearness { are_alike, are_close, close_means_alike, is_within_reach }
 import ./pager { Damage, Pager }
 import ./room {
   Kind, changes_one, has_grown, is_as_filled, is_counted, is_filled, is_filled_in, leaves_due,
@@ -94,9 +94,15 @@ fn place(edit clusters: List<Entry>, cluster: Summary, width: Width, has_room: B
     clusters.all(entry => entry.summary.is_within(width))
   }
 
+  // However big a cluster is, it never swallows a group that's unlike it.
+  claim every at, entry in old clusters {
+    identical(clusters[at], entry) or are_alike(entry.summary, cluster, width)
+  }
+
   at = nearest(clusters, cluster)
   candidate = clusters[at].summary
   if candidate.fits_with(cluster, width) and is_within_reach(candidate, cluster, width) {
+    proof close_means_alike(candidate, cluster, width)
     clusters[at].join(cluster)
   } else if has_room {
     clusters.push(Entry.of_cluster(cluster))
