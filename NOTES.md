@@ -1,7 +1,11 @@
 # Notes
 
 ## Open questions about the spec
-None.
+- **Should sparse data get a lower limit?** Limiting the distance doesn't break up the big cluster
+  there. In four trials of 60,000 baskets with 200 columns, 1 to 3% of them not zero, in a 16M
+  store, the largest cluster had 87 to 99% of the baskets, against 69 to 80% without that rule. A
+  rebuild aims for half of the clusters to join, which takes a limit that reaches most baskets from
+  a center near zero. The alternative is to aim for fewer joins, and rebuild more often.
 
 ## Rules that must always hold
 1. The clusters' counts, sums and sums of squares add up to exactly those of the baskets accepted.

@@ -19,6 +19,7 @@ Build it with `stet build -o tmp/clusters`, and put that on your PATH. Then:
 ## Commands
 - **`create STORE --columns N --size BYTES`** makes an empty store. `--width` is the first width
   limit, 0 by default. A cluster's width is the root mean square distance between two of its baskets.
+  The same limit bounds how far a basket can be from the center of a cluster that it joins.
 - **`absorb STORE [INPUT]`** adds baskets from a file or standard input. Each is a line of 32-bit
   whole numbers with commas between them, and has to end with a newline. Blank lines and those that
   begin with `#` are ignored. Any line may have up to 1,048,576 bytes before its newline, counting a
@@ -43,8 +44,8 @@ baskets of 8 columns took 0.6 s in a 1M store and 6 s in a 64M one, or 0.4 s and
 holds all of its output in memory, to sort it.
 
 ## What's proved
-These are about the tree as it's held in memory, and what's handed to the disk. That a page reads
-back as it was written is only tested.
+These are about the tree as it's held in memory, what's handed to the disk, and what's asked of the
+input. That a page reads back as it was written is only tested.
 - **Totals.** Absorbing a basket adds exactly its count, amounts and squares to the tree's totals,
   and one that fails adds nothing. No split, and no step of a rebuild, changes them. Each branch's
   totals equal those of the entries below it.
@@ -52,8 +53,10 @@ back as it was written is only tested.
   nearest, and to the first of a tie. That supposes that floats round by less than a fixed margin,
   inside which centers are compared exactly. The margin is only tested.
 - **Joining.** In its leaf, a basket joins that cluster if the result is within the store's current
-  width limit, and otherwise joins none. The same goes for a cluster that a rebuild adds to the new
-  tree. The width test is exact.
+  width limit, and so is the basket's distance from the center before the join. Otherwise it joins
+  none. The same goes for a cluster that a rebuild adds to the new tree, by the distance between the
+  centers. Both tests are exact. However big a cluster is, it never takes in a group whose average
+  differs from its own by more than the limit in any column.
 - **Width.** No cluster in the store is wider than the limit, even during a rebuild, and no page is
   written with one that is. A cluster that's read from a page is checked as it's read. The limit
   never falls while baskets are absorbed, and each rebuild raises it by more than a thirty-second.
@@ -69,6 +72,8 @@ back as it was written is only tested.
   other is written. A writer that opens a store syncs it and its name, rewrites the header starting
   with the copy that it didn't read, and syncs again. When a run ends, or stops at a bad line, its
   last write has been synced.
+- **Long lines.** `absorb` never asks for more than 1,048,577 bytes of its input at once. The memory
+  that it then uses was only measured by hand, at about 2 MB more for a line of 2 GB.
 
 ## What's checked as it runs
 Each page that's read has to match the checksum, the level and the totals that its parent has for
@@ -77,6 +82,7 @@ save it. If any of that fails, the store is reported as damaged, and its last sa
 
 ## What's only tested
 - Reading baskets, printing clusters, and writing pages and headers and reading them back.
+- Which lines are too long, and refusing, skipping and resuming past them.
 - The margin for rounding, on exact ties at every size. Each basket and each step of a rebuild is
   also compared with an exact model, in up to five columns.
 - That there's room for each step once the tree has been read back from its pages, and that a page
