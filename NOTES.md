@@ -1,11 +1,7 @@
 # Notes
 
 ## Open questions about the spec
-- **Should sparse data get a lower limit?** Limiting the distance doesn't break up the big cluster
-  there. In four trials of 60,000 baskets with 200 columns, 1 to 3% of them not zero, in a 16M
-  store, the largest cluster had 87 to 99% of the baskets, against 69 to 80% without that rule. A
-  rebuild aims for half of the clusters to join, which takes a limit that reaches most baskets from
-  a center near zero. The alternative is to aim for fewer joins, and rebuild more often.
+None.
 
 ## Rules that must always hold
 1. The clusters' counts, sums and sums of squares add up to exactly those of the baskets accepted.
@@ -18,7 +14,13 @@
 4. The file is never larger than its allowance, even during an interrupted rebuild.
 5. A full store never turns a basket away. It widens its clusters and goes on.
 6. A damaged file is reported, and never shown as clusters.
-7. However long a line is, `absorb` holds no more than a few megabytes for it.
+7. However long a line of baskets is, `absorb` and `label` hold no more than a few megabytes for it.
+   `label`'s memory doesn't grow with its input.
+8. The segments, with segment 0, hold each of the store's baskets exactly once. Their sizes, sums and
+   squares add up to the store's, even in the middle of a rebuild.
+9. A basket's label is its nearest segment, or 0 just when that's farther than `--within`.
+10. Neither `segments` nor `label` changes a store, and `segments` holds up a save only while it
+    reads.
 
 ## Other rules
 - A basket is a row of whole numbers, one for each product category, such as items or cents. The
@@ -43,7 +45,7 @@
 - A rebuild raises the width limit by at least a thirty-second, and aims for the width at which half
   of the clusters could join a neighbor: the least at which, in half of the leaves that have more
   than one cluster, half of them could join another there, by both width and distance. The limit
-  never falls.
+  never falls. That aim holds for sparse data too, though with no pattern it gives one huge cluster.
 - A store counts as damaged if it has a cluster that's wider than its limit, a page with more
   baskets than the format holds, or a tree that leaves too few free pages to add a basket.
 - The header is kept twice. Damage to one copy isn't reported, as it can't be told from a write that
@@ -58,9 +60,21 @@
   reported once its newline comes, and counts as one line. If the input ends first, it's held back
   with exit 1 for having no newline, even if it's blank so far. Lines that a store has already read
   aren't held to the limit when it resumes.
-- A second `absorb` on a store is refused while the first is running. `show` and `status` see the
-  latest save, even one from the middle of a rebuild, and the next save waits while they read. Any
-  that start during that wait go after the save.
+- A second `absorb` on a store is refused while the first is running. `show`, `status` and
+  `segments` see the latest save, even one from the middle of a rebuild, and the next save waits
+  while they read. Any that start during that wait go after the save.
 - The file begins at 8 KiB and grows toward its allowance. K, M, G and T are powers of 1,024.
 - The format holds up to 65,535 columns, 2^48 baskets and 16 TiB. More is refused.
-- Centers are rounded to three places, with a tie going to the even digit.
+- Centers and widths are rounded to three places, with a tie going to the even digit.
+- Clusters are ranked by size, largest first, and then by center, lowest first, column by column.
+  Groups start in that order, and a merged group keeps the earlier place, however large it grows.
+- Of two merges that cost the same, `segments` makes the one with the earlier first group, and then
+  the earlier second. A cluster that's as near to two groups goes to the earlier.
+- Segments are ranked as clusters are, and a full tie keeps the order of their groups.
+- `segments` also counts a store as damaged if it has more baskets in all than the format holds, or
+  if a segment's squares are too small for its sums, so that it has no width.
+- In a file of segments, the number and the size are plain digits, and the width and the center have
+  exactly three places. A center has to be within the range of an amount. A blank line, a comment or
+  a space is another form, and segment 0's line is held to the same rules.
+- That file may begin with a byte-order mark, its last line needs no newline, and its lines can be
+  of any length.
