@@ -80,6 +80,15 @@ pub fn is_within_reach(a: Summary, b: Summary, limit: Width) -> Bool {
   large_gap(a, b, 1000).compare(large_reach.mul(large_reach)) <= 0
 }
 
+// The gap over all the columns.
+pub fn exact_gap(a: Summary, b: Summary) -> Integer {
+  require a.columns.size == b.columns.size
+
+  claim result.value() == gap(a, b, b.columns.size)
+
+  if small_gap(a, b, 1) is some(small) { Integer.from_i128(small) } else { large_gap(a, b, 1) }
+}
+
 // The gap times the square of `scale`, or none if that takes more than 128 bits.
 fn small_gap(a: Summary, b: Summary, scale: Int) -> i128? {
   require a.columns.size == b.columns.size

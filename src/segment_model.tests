@@ -1,0 +1,90 @@
+// The steps that make segments, written plainly in fractions. It shares no arithmetic with the
+// program, and works out every cost again for each merge.
+import big { Integer }
+import random
+import ./model { Group }
+import ./summary { Column, Summary }
+
+data Fraction { above: Integer, below: Integer }
+
+fn fraction(above: i128, below: i128) -> Fraction {
+  Fraction { above: Integer.from_i128(above), below: Integer.from_i128(below) }
+}
+
+fn Fraction.plus(self, other: Fraction) -> Fraction {
+  above = @above.mul(other.below).add(other.above.mul(@below))
+  Fraction { above, below: @below.mul(other.below) }
+}
+
+fn Fraction.times(self, other: Fraction) -> Fraction {
+  Fraction { above: @above.mul(other.above), below: @below.mul(other.below) }
+}
+
+fn Fraction.is_below(self, other: Fraction) -> Bool {
+  @above.mul(other.below).compare(other.above.mul(@below)) < 0
+}
+
+fn squared_distance(a: Group, b: Group) -> Fraction {
+  var total = fraction(0, 1)
+  for at, sum in a.sums {
+    difference = fraction(sum, a.count).plus(fraction(-b.sums[at], b.count))
+    total = total.plus(difference.times(difference))
+  }
+
+  total
+}
+
+fn cost(a: Group, b: Group) -> Fraction {
+  fraction(a.count * b.count, a.count + b.count).times(squared_distance(a, b))
+}
+
+fn outranks(a: Group, b: Group) -> Bool {
+  if a.count != b.count { return a.count > b.count }
+  for at, sum in a.sums {
+    (ours, theirs) = (fraction(sum, a.count), fraction(b.sums[at], b.count))
+    if ours.is_below(theirs) { return true }
+    if theirs.is_below(ours) { return false }
+  }
+
+  false
+}
+
+// The groups as merging leaves them.
+pub fn groups(clusters: [Group], count: Int, min_size: Int) -> List<Group> {
+  var ranked = copy clusters
+  ranked.sort_with((a, b) => outranks(a, b))
+  var left = ranked.filter(cluster => cluster.count >= min_size)
+  left.truncate(500)
+  while left.size > count {
+    var best = (0, 1)
+    for first in 0..left.size {
+      for second in first + 1..left.size {
+        if cost(left[first], left[second]).is_below(cost(left[best.0], left[best.1])) {
+          best = (first, second)
+        }
+      }
+    }
+
+    left[best.0] = left[best.0].plus(left[best.1])
+    left.remove(best.1)
+  }
+
+  left
+}
+
+// `count` copies of a basket.
+pub fn copies(count: Int, amounts: [Int]) -> Summary {
+  Summary(count, amounts.map(x => Column { sum: i128(x) * count, squares: i128(x) * x * count }))
+}
+
+// Up to a dozen clusters of two columns. They're on a small grid, so that ties are common, and it's
+// sometimes stretched or weighted until floats can't tell them apart and 128 bits can't hold them.
+pub fn random_clusters(edit rng: random.Rng) -> List<Summary> {
+  (step, weight) = ([1, 1, 1_000_000_000][rng.below(3)], [1, 1, 1 << 42][rng.below(3)])
+  List.filled_by(rng.below(13), _ => {
+    (x, y) = ((rng.below(5) - 2) * step, (rng.below(3) - 1) * step)
+    var cluster = copies((1 + rng.below(3)) * weight, [x, y])
+    if rng.below(3) == 0 { cluster.add(copies(1, [x + rng.below(3) - 1, y])) }
+    cluster
+  })
+}
