@@ -3,7 +3,7 @@
 import big { Integer }
 import random
 import ./model { Group }
-import ./summary { Column, Summary }
+import ./summary { Column, Summary, Width }
 
 data Fraction { above: Integer, below: Integer }
 
@@ -70,6 +70,38 @@ pub fn groups(clusters: [Group], count: Int, min_size: Int) -> List<Group> {
   }
 
   left
+}
+
+// The number of the group that a cluster goes to, from 0, or none for segment 0.
+fn destination(cluster: Group, merged: [Group], within: Width?) -> Int? {
+  distances = merged.map(group => squared_distance(group, cluster))
+  at = try distances.find_where(distance => not distances.any(other => other.is_below(distance)))
+  limit = fraction((within else return at).units, 1000)
+  if limit.times(limit).is_below(distances[at]) { none } else { at }
+}
+
+fn total(clusters: [Group]) -> Group? {
+  var sum = try clusters.first()
+  for cluster in clusters[1..] { sum = sum.plus(cluster) }
+  sum
+}
+
+// The segments from 1 on, and segment 0.
+pub fn segments(
+  clusters: [Group],
+  count: Int,
+  min_size: Int,
+  within: Width?,
+) -> (List<Group>, Group?) {
+  merged = groups(clusters, count, min_size)
+  var ranked = List<Group>()
+  for at in 0..merged.size {
+    received = clusters.filter(cluster => destination(cluster, merged, within) == at)
+    if total(received) is some(segment) { ranked.push(segment) }
+  }
+
+  ranked.sort_with((a, b) => outranks(a, b))
+  (ranked, total(clusters.filter(cluster => destination(cluster, merged, within) is none)))
 }
 
 // `count` copies of a basket.
