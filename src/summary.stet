@@ -155,6 +155,14 @@ pub fn Summary.is_no_wider_than(self, limit: Width) -> Bool {
 
   if @is_no_wider_quickly(limit) is some(answer) { return answer }
 
+  allowed = Integer.from_int(limit.units).mul_int(limit.units).mul_int(@count).mul_int(@count - 1)
+  @large_spread().mul_int(2_000_000).compare(allowed) <= 0
+}
+
+// The total of the squared distances over all pairs of baskets.
+fn Summary.large_spread(self) -> Integer {
+  claim result.value() == @columns.sum(each => @count * each.squares - each.sum * each.sum)
+
   var spread = Integer.from_int(0)
   for at, column in @columns {
     invariant spread.value()
@@ -164,8 +172,7 @@ pub fn Summary.is_no_wider_than(self, limit: Width) -> Bool {
     spread = spread.add(Integer.from_i128(column.squares).mul_int(@count).sub(sum.mul(sum)))
   }
 
-  allowed = Integer.from_int(limit.units).mul_int(limit.units).mul_int(@count).mul_int(@count - 1)
-  spread.mul_int(2_000_000).compare(allowed) <= 0
+  spread
 }
 
 fn Summary.is_no_wider_quickly(self, limit: Width) -> Bool? {
@@ -189,6 +196,23 @@ fn Column.spread(self, count: Count) -> i128? {
   }
 
   (try @squares.checked_mul(count)).checked_sub(try @sum.checked_mul(@sum))
+}
+
+// The group's width, rounded exactly, with a tie going to the even digit. Returns none if its
+// squares are too small for its sums, which no baskets' are.
+pub fn Summary.width(self) -> Width? {
+  spread = @large_spread()
+  if spread.negative { return none }
+  if @count == 1 { return 0 }
+
+  // Counted in halves of a thousandth, a tie is a width that's exactly an odd number.
+  pairs = Integer.from_i128(i128(@count) * (@count - 1) / 2)
+  square = spread.mul_int(4_000_000).div_rem_floor(pairs) else panic("there's a pair")
+  root = square.quotient.magnitude.sqrt().to_integer()
+  halves = root.to_i128() else panic("no group is as wide as the largest Width")
+  is_exact = square.remainder.is_zero() and root.mul(root) == square.quotient
+  rounded = halves.div_round(2, if is_exact { :half_even } else { :half_up })
+  Width.units(Int(rounded else panic("two isn't zero")))
 }
 
 // Roughly how wide the two groups would be together. It only guides the choice of a new limit.

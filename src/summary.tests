@@ -50,6 +50,35 @@ test "the width is the root mean square distance over all pairs of baskets" (
   expect cluster.fits_with(basket, Width.units(least))
   expect least == 0 or not cluster.fits_with(basket, Width.units(least - 1))
   expect (cluster.joined_width(basket) * 1000.0 - F64(least)).abs() <= 1.001
+
+  // The rounded width is within half a thousandth.
+  var joined = cluster
+  joined.add(basket)
+  halves = 2 * (joined.width() else panic("these are real baskets")).units
+  expect max(halves - 1, 0).pow(2) * pairs <= total * 4_000_000 <= (halves + 1).pow(2) * pairs
+}
+
+test "a width that's halfway between two thousandths goes to the even one" {
+  // One basket in 512 makes the width a sixteenth of its distance from the rest.
+  (count, distance, width) = each(
+    (511, 1, Width(0.062)),
+    (511, 3, Width(0.188)),
+    (510, 1, Width(0.063)),
+    (512, 3, Width(0.187)),
+    (511, 2_000_000_001, Width(125_000_000.062)),
+  )
+
+  var group = copies(count, 0)
+  group.add(copies(1, Amount(distance)))
+  expect group.width() == width
+}
+
+test "baskets that are alike have a width of 0, and the largest group's is exact" {
+  expect copies(each(1, max_count), -2147483648).width() == 0
+  var group = copies(1 << 47, -2147483648)
+  group.add(copies(1 << 47, 2147483647))
+  expect group.width() == 3_037_000_499.269
+  expect Summary(2, [Column { sum: 10, squares: 49 }]).width() is none
 }
 
 test "the test is exact for numbers that overflow 128 bits" {
