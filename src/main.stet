@@ -5,8 +5,10 @@ import settings
 import ./feed
 import ./layout { Allowance, Columns, SparePercent }
 import ./locks
+import ./merging { GroupCount, MinSize }
 import ./pager
 import ./report
+import ./segments
 import ./store
 import ./summary { Width }
 
@@ -34,6 +36,7 @@ type Command =
   | absorb(store: cli.File, input: cli.FileOrDash?, Absorb)  // add baskets, or resume adding them
   | show(store: cli.File, Show)  // print each cluster's size and center
   | status(store: cli.File)  // check every page, and describe the store
+  | segments(store: cli.File, Segments)  // boil the clusters down to a few segments
 
 data Create {
   columns: Columns,          // how many amounts a basket has
@@ -52,6 +55,13 @@ data Show {
   sums: Bool,  // print exact sums and sums of squares, in place of the center
 }
 
+data Segments {
+  count: GroupCount,      // the most segments, not counting segment 0
+  min_size: MinSize = 1,  // the fewest baskets in a cluster that starts a group
+  within: Width?,         // send a cluster to segment 0 if it's farther than this from every group
+  sums: Bool,             // print exact sums and sums of squares, in place of the width and center
+}
+
 Command is cli.Cli
 
 Create is cli.Cli {
@@ -60,6 +70,10 @@ Create is cli.Cli {
 
 Absorb is cli.Cli { batch as "--batch N" }
 Show is cli.Cli
+
+Segments is cli.Cli {
+  count as "--count K", min_size as "--min-size M", within as "--within D"
+}
 
 fn create(path: Path, options: Create) {
   size = settings.SizeBase.binary.parse_size(options.size)
@@ -98,12 +112,24 @@ fn status(path: Path) {
   io.write_stdout(text)
 }
 
+fn print_segments(path: Path, options: Segments) {
+  found = segments.of_store(path, segments.Options {
+    count: options.count,
+    min_size: options.min_size,
+    within: options.within,
+  })
+
+  lines = report.segment_lines(found, options.sums)
+  io.with_stdout(add => for line in lines { add(line) })
+}
+
 fn run() {
   match cli.read<Command>("clusters") {
     :create(file, options) => create(file.path(), options)
     :absorb(file, input, options) => absorb(file.path(), input?.path(), options)
     :show(file, options) => show(file.path(), options)
     :status(file) => status(file.path())
+    :segments(file, options) => print_segments(file.path(), options)
   }
 }
 

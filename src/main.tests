@@ -449,6 +449,7 @@ table Concurrent | arguments: Str {
   absorb         | "absorb s first"
   absorb_next    | "absorb s second --batch 2"
   show           | "show s"
+  segments       | "segments s --count 2 --sums"
   create         | "create t --columns 2 --size 64K"
 }
 
@@ -464,5 +465,83 @@ test "two commands at once act as if one ran after the other" with scenarios {
       reads: ["show s --sums", "status t"],
       busy: ["another run"],
     )
+  })
+}
+
+// Runs the scene with a store called shop, which has 19 baskets in eight clusters.
+fn with_shop(scene: fn()) {
+  with_tool(() => {
+    expect run_command("create shop --columns 2 --size 1M") == CommandResult {}
+    input = "900,0\n11,4\n"
+      + "8,0\n".repeat(4)
+      + "30,5\n".repeat(2)
+      + "4,0\n".repeat(4)
+      + "5,0\n"
+      + "30,0\n".repeat(2)
+      + "0,0\n".repeat(4)
+    expect run_command("absorb shop", input: input) == printed("absorbed 19 baskets, 19 in all\n")
+    scene()
+  })
+}
+
+test "the segments are printed, with segment 0 last, and the store is left alone" with scenarios {
+  with_shop(() => {
+    before = read_file_bytes("shop")
+    expect run_command("segments shop --count 2")
+      == printed("1,18,16.234,10.222,0.778\n2,1,0.000,900.000,0.000\n")
+    expect run_command("segments shop --count 3 --min-size 2 --within 5") == printed("""
+      1,9,3.162,2.333,0.000
+      2,5,3.162,8.600,0.800
+      3,4,4.082,30.000,2.500
+      0,1,0.000,900.000,0.000
+
+      """)
+    expect run_command("segments shop --count 4 --min-size 2 --sums")
+      == printed("1,5,21,0,89,0\n2,5,43,4,377,16\n3,5,1020,10,813600,50\n4,4,0,0,0,0\n")
+    expect run_command("segments shop --count 500 --min-size 5 --sums")
+      == printed("0,19,1084,14,814066,66\n")
+    expect read_file_bytes("shop") == before
+  })
+}
+
+test "an empty store has no segments" with scenarios {
+  with_store(() => expect run_command("segments s --count 1") == CommandResult {})
+}
+
+test "a wrong option of segments is refused" with scenarios {
+  with_store(() => {
+    (options, name) = each(
+      ("", "--count"),
+      ("--count 0", "--count"),
+      ("--count 501", "--count"),
+      ("--count 2 --min-size 0", "--min-size"),
+      ("--count 2 --within -1", "--within"),
+      ("--count 2 --within 0.0001", "--within"),
+    )
+
+    result = run_command("segments s {options}")
+    expect result.exit_code == 2 and result.stdout == "" and result.stderr.contains(name)
+  })
+}
+
+test "segments reports a damaged store" with scenarios {
+  with_shop(() => {
+    var bytes = read_file_bytes("shop") else panic("the store was made")
+    bytes[8192 + 30] ^= 1
+    write_file("shop", bytes)
+    expect run_command("segments shop --count 2") == refusal("the store is damaged, at page 0")
+  })
+}
+
+test "segments sees the latest save of a run that's still going" with scenarios {
+  with_store(() => {
+    process = start_command("absorb s")
+    for sent in 1..=2 {
+      process.type_text("1,1\n")
+      _ = tasks.sleep(2s)
+      expect run_command("segments s --count 1") == printed("1,{sent},0.000,1.000,1.000\n")
+    }
+
+    process.signal(:kill)
   })
 }

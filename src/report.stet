@@ -1,4 +1,6 @@
 // What the commands print about a store.
+import ./pager { Damage }
+import ./segments { Segments }
 import ./store { Store }
 import ./summary { Count, Summary }
 
@@ -18,9 +20,25 @@ pub fn clusters(store: Store, is_exact: Bool) -> List<Text> {
   lines
 }
 
-fn center_line(cluster: Summary) -> Text {
-  means = cluster.columns.map(column => "{mean(column.sum, cluster.count)}")
-  "{cluster.count},{means.join(",")}\n"
+// A line for each segment, with segment 0 last. After its number, it has the size, the width and
+// the center, or with `is_exact`, the size, the sums and the sums of squares.
+pub fn segment_lines(found: Segments, is_exact: Bool) -> List<Text> {
+  var lines = List<Text>()
+  for at, segment in found.ranked { lines.push(segment_line(at + 1, segment, is_exact)) }
+  if found.rest is some(rest) { lines.push(segment_line(0, rest, is_exact)) }
+  lines
+}
+
+fn segment_line(number: Size, segment: Summary, is_exact: Bool) -> Text {
+  width = segment.width() else fail Damage.bad_tree("its squares are too small for its sums")
+  if is_exact { return "{number},{sums_line(segment)}" }
+  "{number},{segment.count},{width},{center(segment)}\n"
+}
+
+fn center_line(cluster: Summary) -> Text { "{cluster.count},{center(cluster)}\n" }
+
+fn center(group: Summary) -> Text {
+  group.columns.map(column => "{mean(column.sum, group.count)}").join(",")
 }
 
 fn mean(sum: i128, count: Count) -> Mean {

@@ -2,15 +2,33 @@
 import ./merging { GroupCount, MinSize, rank }
 import ./nearness { is_within_reach }
 import ./node { Entry }
+import ./pager { Damage }
 import ./routing { nearest }
-import ./summary { Summary, Width }
+import ./store
+import ./summary { Summary, Width, max_count }
 
 pub data Options { count: GroupCount, min_size: MinSize = 1, within: Width? = none }
 
 // `ranked` begins with segment 1. `rest` is segment 0, unless that's empty.
 pub data Segments { ranked: List<Summary>, rest: Summary? }
 
-pub fn of_clusters(clusters: [Summary], options: Options) -> Segments {
+// The store is closed before the work begins, so that a save only waits while it's read.
+pub fn of_store(path: Path, options: Options) -> Segments {
+  of_clusters(read_clusters(path), options)
+}
+
+fn read_clusters(path: Path) -> List<Summary> {
+  opened = store.open_to_read(path)
+  if opened.baskets > max_count {
+    fail Damage.bad_tree("it has more baskets than it can count")
+  }
+
+  var clusters = List<Summary>()
+  opened.each_cluster(cluster => clusters.push(cluster))
+  clusters
+}
+
+fn of_clusters(clusters: [Summary], options: Options) -> Segments {
   var groups = merging.starting_groups(clusters, options.min_size)
   merging.merge_down(edit groups, options.count)
   share_out(clusters, groups.map(group => Entry.of_cluster(group)), options.within)

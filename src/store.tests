@@ -4,6 +4,8 @@ import tasks
 import ./helpers { scattered, tiny_layout, totals_of_baskets, totals_of_clusters }
 import ./model { Group }
 import ./node { Entry, Node }
+import ./report
+import ./segments
 import ./summary { Column }
 
 with Fs, Disk, FileInfo, FileControl = FakeDisk.new()
@@ -368,6 +370,23 @@ test "a store from before distances were limited goes on from the middle of a re
     == [(1, 0), (2, -23), (101, 20)]
 }
 
+test "the segments add up to the store's baskets at each step of a rebuild" {
+  create("store", tiny_layout(60), 0)
+  baskets = scattered(40, 1000)
+  resume(baskets)
+  var store = open_to_write("store")
+  store.start_rebuild()
+  expect store.is_rebuilding()
+  while store.is_rebuilding() {
+    store.prepare_step()
+    store.old_tree.move_last(edit store.tree, store.pager.width, edit store.pager)
+    store.save()
+    found = segments.of_store("store", segments.Options { count: 3, within: 400 })
+    rest = found.rest else panic("some baskets are far from every group")
+    expect totals_of_clusters(found.ranked + [rest]) == totals_of_baskets(baskets)
+  }
+}
+
 // Enough baskets to rebuild a small tree twice, and what they come to if nothing goes wrong.
 fn undisturbed_run() -> (List<[Amount; 2]>, List<Summary>) {
   baskets = scattered(45, 1000)
@@ -566,6 +585,32 @@ fn forged_leaf(edit rng: random.Rng, edit pager: Pager) -> Entry {
 
   link = pager.write(Node { level: 0, entries: clusters.map(cluster => Entry.of_cluster(cluster)) })
   Entry.of_page(total, link)
+}
+
+// Writes a tree of such leaves, and returns its link and how many baskets it has.
+fn forged_tree(edit rng: random.Rng, edit pager: Pager) -> (node.Link, Int) {
+  entries = List.filled_by(1 + rng.below(3), _ => forged_leaf(edit rng, edit pager))
+  (pager.write(Node { level: 1, entries }), entries.sum(entry => entry.summary.count))
+}
+
+test "whatever totals a file's two trees have, it's refused or has segments" (seed: u64) {
+  var rng = random.new(seed), pager = helpers.tiny_pager(60)
+  (new, older) = (forged_tree(edit rng, edit pager), forged_tree(edit rng, edit pager))
+  forged = Header {
+    layout: pager.layout,
+    width: 2_000_000_000_000,
+    baskets: new.1 + older.1,
+    tree: new.0,
+    old_tree: older.0,
+  }
+
+  write_header(pager.file, forged, 0)
+  options = segments.Options { count: 1 + rng.below(3) }
+  lines = report.segment_lines(segments.of_store("store", options), false) catch Damage(_) {
+    return
+  }
+
+  expect lines.sum(line => line.split(',').get(1)?.to_int() else 0) == forged.baskets
 }
 
 test "whatever totals a file's pages have, it's refused or goes on counting" (seed: u64) {
