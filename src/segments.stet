@@ -1,4 +1,5 @@
 // Boils a store's clusters down to a few segments.
+import parallel
 import ./merging { GroupCount, MinSize, rank }
 import ./nearness { is_within_reach }
 import ./node { Entry }
@@ -36,9 +37,12 @@ fn of_clusters(clusters: [Summary], options: Options) -> Segments {
 
 // The groups' centers stay as they are, and only what each group receives is kept.
 fn share_out(clusters: [Summary], groups: [Entry], within: Width?) -> Segments {
+  // This is most of the work, above all for clusters that are about as far from every group.
+  destinations = parallel.map(clusters, cluster => destination(cluster, groups, within))
+
   var received = List<Summary?>.filled(groups.size, none), rest: Summary? = none
-  for cluster in clusters {
-    if destination(cluster, groups, within) is some(at) {
+  for index, cluster in clusters {
+    if destinations[index] is some(at) {
       add_to(edit received[at], cluster)
     } else {
       add_to(edit rest, cluster)
