@@ -2,7 +2,9 @@
 import cli
 import io
 import settings
+import ./campaign
 import ./feed
+import ./labeling
 import ./layout { Allowance, Columns, SparePercent }
 import ./locks
 import ./merging { GroupCount, MinSize }
@@ -37,6 +39,7 @@ type Command =
   | show(store: cli.File, Show)  // print each cluster's size and center
   | status(store: cli.File)  // check every page, and describe the store
   | segments(store: cli.File, Segments)  // boil the clusters down to a few segments
+  | label(segments: cli.File, input: cli.FileOrDash?, Label)  // print each basket's segment
 
 data Create {
   columns: Columns,          // how many amounts a basket has
@@ -62,6 +65,11 @@ data Segments {
   sums: Bool,             // print exact sums and sums of squares, in place of the width and center
 }
 
+data Label {
+  within: Width?,      // label a basket 0 if it's farther than this from every segment
+  skip_invalid: Bool,  // report an invalid line and go on
+}
+
 Command is cli.Cli
 
 Create is cli.Cli {
@@ -74,6 +82,8 @@ Show is cli.Cli
 Segments is cli.Cli {
   count as "--count K", min_size as "--min-size M", within as "--within D"
 }
+
+Label is cli.Cli { within as "--within D" }
 
 fn create(path: Path, options: Create) {
   size = settings.SizeBase.binary.parse_size(options.size)
@@ -123,6 +133,13 @@ fn print_segments(path: Path, options: Segments) {
   io.with_stdout(add => for line in lines { add(line) })
 }
 
+fn label(path: Path, input_path: Path?, options: Label) {
+  fixed = campaign.read(path)
+  var input = io.reader_or_stdin(input_path)
+  rules = labeling.Options { within: options.within, skips_invalid: options.skip_invalid }
+  io.with_stdout(add => labeling.label(fixed, edit input, rules, add))
+}
+
 fn run() {
   match cli.read<Command>("clusters") {
     :create(file, options) => create(file.path(), options)
@@ -130,6 +147,7 @@ fn run() {
     :show(file, options) => show(file.path(), options)
     :status(file) => status(file.path())
     :segments(file, options) => print_segments(file.path(), options)
+    :label(file, input, options) => label(file.path(), input?.path(), options)
   }
 }
 

@@ -545,3 +545,124 @@ test "segments sees the latest save of a run that's still going" with scenarios 
     process.signal(:kill)
   })
 }
+
+// Runs the scene with a file called segments.csv, and an empty store s with as many columns.
+fn with_segments(scene: fn()) {
+  with_store(() => {
+    write_file(
+      "segments.csv",
+      """
+        1,9,2.500,7.700,0.000
+        2,5,2.500,2.300,0.000
+        3,4,4.000,30.000,2.000
+        0,1,0.000,900.000,0.000
+
+        """,
+    )
+    scene()
+  })
+}
+
+test "each basket's label is printed after its line's number" with scenarios {
+  with_segments(() => {
+    input = "# milk,beer\n5,0\n4,0\n\n33,6\n33,7\n1,2,3\n900,0\n"
+    problem = "line 7: the segments have 2 columns, and this has 3"
+    expect run_command("label segments.csv --within 5 --skip-invalid", input: input)
+      == CommandResult {
+        stdout: "2,1\n3,2\n5,3\n6,0\n8,0\n",
+        stderr: "clusters: skipped {problem}\n",
+      }
+
+    expect run_command("label segments.csv -", input: input)
+      == CommandResult { ..refusal(problem), stdout: "2,1\n3,2\n5,3\n6,3\n" }
+  })
+}
+
+test "a last line with no newline gets no label" with scenarios {
+  with_segments(() => {
+    write_file("week.csv", "900,0\n0,0\n12,3")
+    message = "line 3 has no newline, so it may be cut short. End it, and run this again"
+    expect run_command("label segments.csv week.csv")
+      == CommandResult { ..refusal(message), stdout: "1,3\n2,2\n" }
+  })
+}
+
+test "label takes what segments printed, and not its sums, the clusters or the store"
+    with scenarios {
+  with_shop(() => {
+    write_file(
+      "segments.csv",
+      run_command("segments shop --count 3 --min-size 2 --within 5").stdout,
+    )
+    expect run_command("label segments.csv --within 5", input: "8,0\n900,0\n0,0\n30,5\n")
+      == printed("1,2\n2,0\n3,1\n4,3\n")
+
+    write_file("sums.csv", run_command("segments shop --count 4 --min-size 2 --sums").stdout)
+    write_file("clusters.csv", run_command("show shop").stdout)
+    (before, wrong) = (read_file_bytes("shop"), each("sums.csv", "clusters.csv", "shop"))
+    expect run_command("label {wrong}", input: "1,2,3\n") == refusal(
+      "line 1 of the segments isn't a number, size, width and center as `segments` prints them"
+    )
+
+    expect read_file_bytes("shop") == before
+  })
+}
+
+test "label refuses a wrong option, and reports a missing file" with scenarios {
+  with_segments(() => {
+    result = run_command("label segments.csv {each("--within -1", "--within x", "--count 2")}")
+    expect result.exit_code == 2 and result.stdout == ""
+    expect run_command(each("label x", "label segments.csv x"))
+      == refusal("\"x\": no such file or folder")
+  })
+}
+
+test "an endless input is labeled as it comes" with scenarios {
+  with_segments(() => {
+    process = start_command("label segments.csv")
+    process.type_text("0,0\n3")
+    _ = tasks.sleep(100ms)
+    expect process.stdout() == "1,2\n"
+
+    process.type_text("0,0\n" + " ".repeat(longest_line + 1))
+    expect process.wait_for_exit(1s) == 1
+    expect process.stdout() == "1,2\n2,3\n" and process.stderr() == "clusters: {too_long(3)}\n"
+  })
+}
+
+// Both commands accept as many baskets, say the same of the other lines, and exit alike.
+fn expect_read_as_by_absorb(input: Str, skips_invalid: Bool) {
+  write_file("in", input)
+  option = if skips_invalid { "--skip-invalid" } else { "" }
+  labeled = run_command("label segments.csv in {option}")
+  absorbed = run_command("absorb s in {option}")
+  expect labeled.exit_code == absorbed.exit_code
+  expect labeled.stderr == absorbed.stderr.replace("the store has", "the segments have")
+  expect run_command("status s").stdout.contains("baskets: {labeled.stdout.count("\n")}\n")
+}
+
+table Piece | text: Str {
+  basket    | "1,1\n"
+  unended   | "1,1"
+  newline   | "\n"
+  crlf      | "\r\n"
+  space     | " "
+  comment   | "#"
+  comma     | ","
+  mark      | "\u{feff}"
+}
+
+test "label reads its input as absorb does" (pieces: List<Piece>, skips_invalid: Bool)
+    with scenarios {
+  input = pieces.map(piece => piece.text).join("")
+  with_segments(() => expect_read_as_by_absorb(input, skips_invalid))
+}
+
+test "label treats long lines as absorb does" with scenarios {
+  set_time_limit(120s)
+  with_segments(() => {
+    size = each(longest_line, longest_line + 1, longest_line + 200_000)
+    line = each(Line.late_basket, :blank).padded(size)
+    expect_read_as_by_absorb("1,1\n" + line + each("", "\n1,1\nx\n"), each(true, false))
+  })
+}
