@@ -11,6 +11,8 @@ pub data Segment { number: Size, center: List<Mean> }
 
 // Segment 0 isn't among them.
 pub type Campaign { pub readonly columns: Size, pub readonly segments: List<Segment> }
+  claim @segments.size > 0
+  claim every segment in @segments { segment.number != 0 and segment.center.size == @columns }
 
 pub type Flaw =
   | bad_form(line: Size)
@@ -41,6 +43,10 @@ pub fn read(path: Path) -> Campaign {
 
 // `listed` has a segment for each line of the file.
 fn Campaign.new(listed: [Segment]) -> Campaign {
+  claim if succeeds {
+    result.segments == listed.filter(segment => segment.number != 0)
+  }
+
   columns = (listed.first() else fail Flaw.no_segment).center.size
   var numbers = Set<Size>()
   for at, segment in listed {
@@ -77,29 +83,67 @@ fn has_three_places(field: [u8]) -> Bool {
 
 fn is_digits(field: [u8]) -> Bool { not field.is_empty() and field.all(byte => byte.is_digit()) }
 
+// The square of the distance from a center to a basket over the first `columns` columns, in
+// millionths.
+pub spec fn gap(center: [Mean], amounts: [Amount], columns: Int) -> Int {
+  if not (0 < columns <= center.size and columns <= amounts.size) { return 0 }
+  difference = center[columns - 1].units - amounts[columns - 1] * 1000
+  gap(center, amounts, columns - 1) + difference * difference
+}
+
+// Whether none of the segments is nearer than this one, or is as near with a lower number.
+pub spec fn is_nearest(chosen: Segment, segments: [Segment], amounts: [Amount]) -> Bool {
+  every other in segments {
+    (ours, theirs) =
+      (gap(chosen.center, amounts, amounts.size), gap(other.center, amounts, amounts.size))
+    ours < theirs or (ours == theirs and chosen.number <= other.number)
+  }
+}
+
+pub spec fn is_beyond(segment: Segment, amounts: [Amount], within: Width?) -> Bool {
+  within is some(limit) and gap(segment.center, amounts, amounts.size) > limit.units * limit.units
+}
+
 // The number of the segment whose center is nearest, or 0 if that's farther than `within`. The
 // lowest number wins a tie.
 pub fn Campaign.label(self, amounts: [Amount], within: Width?) -> Size {
   require amounts.size == @columns
 
-  var number = @segments[0].number, least = squared_distance(@segments[0].center, amounts)
-  for segment in @segments[1..] {
-    distance = squared_distance(segment.center, amounts)
-    if distance < least or (distance == least and segment.number < number) {
-      number = segment.number
+  claim result == 0 or any segment in @segments {
+    segment.number == result
+      and is_nearest(segment, @segments, amounts)
+      and not is_beyond(segment, amounts, within)
+  }
+
+  // No basket is left out of a campaign while any of its segments is within reach.
+  claim (result == 0) == every segment in @segments { is_beyond(segment, amounts, within) }
+
+  var best = 0, least = squared_distance(@segments[0].center, amounts)
+  for at in 1..@segments.size {
+    invariant 0 <= best < at and least == gap(@segments[best].center, amounts, amounts.size)
+    invariant is_nearest(@segments[best], @segments[..at], amounts)
+
+    distance = squared_distance(@segments[at].center, amounts)
+    if distance < least or (distance == least and @segments[at].number < @segments[best].number) {
+      best = at
       least = distance
     }
   }
 
-  if within is some(limit) and least > i128(limit.units) * limit.units { 0 } else { number }
+  if within is some(limit) and least > i128(limit.units) * limit.units { return 0 }
+  @segments[best].number
 }
 
 // In millionths, which makes it a whole number.
 fn squared_distance(center: [Mean], amounts: [Amount]) -> i128 {
   require center.size == amounts.size
 
+  claim result == gap(center, amounts, amounts.size)
+
   var total: i128 = 0
   for at, mean in center {
+    invariant total == gap(center, amounts, at)
+
     difference = 1000 * Int(amounts[at]) - mean.units
     total += i128(difference) * difference
   }

@@ -123,6 +123,8 @@ fn status(path: Path) {
 }
 
 fn print_segments(path: Path, options: Segments) {
+  claim never uses files except [files.read, locks.try_lock]
+
   found = segments.of_store(path, segments.Options {
     count: options.count,
     min_size: options.min_size,
@@ -134,6 +136,8 @@ fn print_segments(path: Path, options: Segments) {
 }
 
 fn label(path: Path, input_path: Path?, options: Label) {
+  claim never uses files except [files.read]
+
   fixed = campaign.read(path)
   var input = io.reader_or_stdin(input_path)
   rules = labeling.Options { within: options.within, skips_invalid: options.skip_invalid }
