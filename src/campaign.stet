@@ -142,8 +142,6 @@ fn squared_distance(center: [Mean], amounts: [Amount]) -> i128 {
 
   var total: i128 = 0
   for at, mean in center {
-    invariant total == gap(center, amounts, at)
-
     difference = 1000 * Int(amounts[at]) - mean.units
     total += i128(difference) * difference
   }

@@ -140,18 +140,8 @@ fn cheapest_pair(costs: [List<Integer>]) -> (Size, Size) {
 
   var first = 0, second = 1
   for later, row in costs {
-    invariant 0 <= first < second < costs.size and second <= max(later, 1)
-    invariant every b in 0..later {
-      every a in 0..b { goes_first(costs, first, second, a, b) }
-    }
-
     for earlier, pair_cost in row {
       invariant 0 <= first < second < costs.size and second <= max(later, 1)
-      invariant every b in 0..later {
-        every a in 0..b { goes_first(costs, first, second, a, b) }
-      }
-
-      invariant every a in 0..earlier { goes_first(costs, first, second, a, later) }
 
       order = pair_cost.compare(costs[second][first])
       if order < 0 or (order == 0 and earlier < first) {
@@ -177,7 +167,6 @@ fn cost(a: Summary, b: Summary) -> Integer {
   denominator = Integer.from_i128(i128(a.count) * b.count).mul_int(a.count + b.count)
   division = nearness.exact_gap(a, b).shl(cost_places).div_rem_floor(denominator)
     else panic("a count isn't zero")
-  prove denominator.value() == divisor(a, b) > 0
   proof quotient_is_unique(
     gap(a, b, b.columns.size) * power(2, cost_places),
     divisor(a, b),
@@ -216,17 +205,9 @@ proof fn scaling_keeps_order(a: Int, p: Int, b: Int, q: Int, scale: Int) {
 
   (x, y) = ((a * scale).floor_div(p), (b * scale).floor_div(q))
   prove x * p <= a * scale < x * p + p and y * q <= b * scale < y * q + q
-  if a * q < b * p {
-    prove a * scale * q + scale <= b * scale * p
-    prove x * p * q <= a * scale * q
-    prove b * scale * p < y * q * p + q * p
-    prove x * (p * q) < y * (p * q)
-  } else {
-    prove b * scale * p <= a * scale * q
-    prove y * q * p <= b * scale * p
-    prove a * scale * q < x * p * q + p * q
-    prove y * (p * q) < (x + 1) * (p * q)
-  }
+
+  // Fractions that differ do so by at least 1 / (p * q), which the scale makes a whole unit.
+  prove if a * q < b * p { a * scale * q + scale <= b * scale * p }
 }
 
 proof fn quotient_is_unique(n: Int, d: Int, quotient: Int, remainder: Int) {

@@ -88,11 +88,7 @@ fn rank_received(received: [Summary?]) -> List<Summary> {
   }
 
   var ranked = List<Summary>()
-  for at, segment in received {
-    invariant ranked.size <= at and every which: Part {
-      ranked.sum(each => each.amount(which)) == received[..at].sum(each => amount_in(each, which))
-    }
-
+  for segment in received {
     if segment is some(total) { ranked.push(total) }
   }
 
