@@ -16,8 +16,8 @@ None.
 6. A damaged file is reported, and never shown as clusters.
 7. However long a line of baskets is, `absorb` and `label` hold no more than a few megabytes for it.
    `label`'s memory doesn't grow with its input.
-8. The segments, with segment 0, hold each of the store's baskets exactly once. Their sizes, sums and
-   squares add up to the store's, even in the middle of a rebuild.
+8. The segments, with segment 0, hold each of the store's baskets exactly once. Their sizes, sums
+   and squares add up to the store's, even in the middle of a rebuild.
 9. A basket's label is its nearest segment, or 0 just when that's farther than `--within`.
 10. Neither `segments` nor `label` changes a store, and `segments` holds up a save only while it
     reads.

@@ -16,6 +16,18 @@ Build it with `stet build -o tmp/clusters`, and put that on your PATH. Then:
     4,2.500,1.500,0.000
     2,0.000,0.500,11.500
 
+A real store has thousands of clusters. For a campaign, boil them down to a few segments and keep
+those in a file. Then label any baskets with them, while the store moves on:
+
+    $ clusters segments shop.clusters --count 2 > campaign.csv
+    $ cat campaign.csv
+    1,4,1.155,2.500,1.500,0.000
+    2,2,1.414,0.000,0.500,11.500
+    $ printf '# milk,bread,beer\n0,0,10\n3,1,1\n400,0,0\n' | clusters label campaign.csv --within 5
+    2,2
+    3,1
+    4,0
+
 ## Commands
 - **`create STORE --columns N --size BYTES`** makes an empty store. `--width` is the first width
   limit, 0 by default. A cluster's width is the root mean square distance between two of its baskets.
@@ -29,6 +41,25 @@ Build it with `stet build -o tmp/clusters`, and put that on your PATH. Then:
   the size, the exact sums and then the sums of squares. It works while `absorb` is running.
 - **`status STORE`** checks every page in use, and prints the counts, the width limit and how much
   of the input has been read.
+- **`segments STORE --count K`** prints up to K segments, the largest first, as
+  `number,size,width,center…`. K is 1 to 500. The 500 largest clusters each start a group, and the
+  cheapest two groups are merged until at most K are left. For sizes m and n, the cost is m·n/(m+n)
+  times the squared distance between the centers. Then every cluster goes whole to the nearest
+  group, and what a group receives is a segment. It works while `absorb` is running.
+  - Two options keep rare bulk orders from taking over. With `--min-size M`, a cluster needs M
+    baskets to start a group. With `--within D`, one that's farther than D from every group goes to
+    segment 0, which is printed last. They all go there if none starts a group.
+  - With `--sums`, it prints the number, the size, the exact sums and then the sums of squares.
+- **`label SEGMENTS [INPUT]`** prints `line,segment` for each basket in a file or standard input,
+  where `line` is its line number. The segment is the one, other than 0, whose printed center is
+  nearest, and the lowest number wins a tie. With `--within D`, it's 0 if that's farther than D.
+  - SEGMENTS is what `segments` printed without `--sums`. You can delete or reorder its lines, and
+    they may end in CRLF. It's refused if a line has another form, a number repeats, the columns
+    differ between lines, or there's no segment but 0.
+  - The input follows `absorb`'s rules, including `--skip-invalid`, and may be endless. If a line
+    stops the run, the labels before it have all been printed.
+
+Costs and distances are compared exactly, and a distance that equals D is within it.
 
 The exit code is 2 for a wrong option, and 1 if a command fails.
 
@@ -37,11 +68,13 @@ that the input still begins with those bytes, and goes on from there. That also 
 were appended. For a new input, pass a higher `--batch` number, such as the date. That's refused
 while the last batch is unfinished, unless you add `--abandon`. With no `--batch`, the number is 1.
 
-**Speed.** A save never overwrites the last one, so `create --spare PERCENT` keeps a share of the file
-free, 25 by default. With less, the file holds more clusters but is synced more often. At 50 it's
-only synced about once a second, unless the cache of 64 MiB of pages fills. On one machine, a million
-baskets of 8 columns took 0.6 s in a 1M store and 6 s in a 64M one, or 0.4 s and 3 s at 50. `show`
-holds all of its output in memory, to sort it.
+**Speed.** A save never overwrites the last one, so `create --spare PERCENT` keeps a share of the
+file free, 25 by default. With less, the file holds more clusters but is synced more often. At 50
+it's only synced about once a second, unless the cache of 64 MiB of pages fills. On one machine, a
+million baskets of 8 columns took 0.6 s in a 1M store and 6 s in a 64M one, or 0.4 s and 3 s at 50.
+`show` holds all of its output in memory, to sort it, and `segments` holds all the clusters. On four
+cores, a 64M store of a million clusters took `segments` 190 MB and under a second, or 3 s when the
+clusters were almost as far from each of 500 groups.
 
 ## What's proved
 These are about the tree as it's held in memory, what's handed to the disk, and what's asked of the
@@ -72,8 +105,21 @@ input. That a page reads back as it was written is only tested.
   other is written. A writer that opens a store syncs it and its name, rewrites the header starting
   with the copy that it didn't read, and syncs again. When a run ends, or stops at a bad line, its
   last write has been synced.
-- **Long lines.** `absorb` never asks for more than 1,048,577 bytes of its input at once. The memory
-  that it then uses was only measured by hand, at about 2 MB more for a line of 2 GB.
+- **Long lines.** `absorb` and `label` never ask for more than 1,048,577 bytes of their baskets at
+  once. The memory that they then use was only measured by hand, at about 2 MB more for a line of
+  2 GB. `label` took under 3 MB for a million baskets, and the same for 50 million.
+- **Segments add up.** With segment 0, their sizes, sums and squares are exactly those of the
+  clusters that were read, and there are at most K others. That all of a store's clusters are read,
+  even in the middle of a rebuild, is only tested.
+- **Merging.** Each merge is of the pair of groups that's exactly the cheapest at the time, with a
+  tie going to the earliest first member and then the earliest second. Merging stops at K groups.
+- **A cluster's group.** The group that's chosen for a cluster is the first of the nearest,
+  supposing the same margin for floats. Segment 0 is chosen just when that's farther than D, or
+  there's no group. A group is never chosen if its average differs from the cluster's by more than D
+  in any column. That the cluster is then added to the chosen segment is only tested.
+- **Labels.** The label that's worked out for a basket is its exactly nearest segment, the lowest of
+  a tie, and is 0 just when every segment is farther than D. That involves no floats.
+- **Only reading.** `segments` and `label` can't change any file, apart from printing.
 
 ## What's checked as it runs
 Each page that's read has to match the checksum, the level and the totals that its parent has for
@@ -93,5 +139,10 @@ save it. If any of that fails, the store is reported as damaged, and its last sa
 - Resuming. A simulated run is stopped at each of its writes, by a kill, a power cut or a disk
   error, and has to end with the very same clusters. The built program is killed too.
 - Batches: that a repeated command counts nothing twice, and that a stopped one holds up the next.
+- Which clusters start a group, and how segments are ranked and numbered. The segments are compared
+  with a plain model in fractions, on small sets of clusters with many ties.
+- Rounding and printing a segment's width, reading a file of segments, and printing labels with
+  their line numbers. `label`'s rules for lines are compared with `absorb`'s.
+- That `segments` lets go of the store before it prints.
 - Damaged files, commands that run at the same time and how long they wait for each other, saving
   every second, and the cache's limit.

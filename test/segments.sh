@@ -21,7 +21,9 @@ totals=$(awk '{ sum += $1 } END { printf "%d %.0f", NR, sum }' baskets.csv)
 [ "$(cksum < store)" = "$before" ]
 
 # Segments that nobody is reading don't hold up a writer.
-awk 'BEGIN { for (i = 0; i < 500 * 100; i++) printf "%d%s", i, (i % 100 < 99 ? "," : "\n") }' > wide.csv
+awk 'BEGIN {
+  for (i = 0; i < 500 * 100; i++) printf "%d%s", i, (i % 100 < 99 ? "," : "\n")
+}' > wide.csv
 "$PROGRAM" create wide --columns 100 --size 16M
 "$PROGRAM" absorb wide wide.csv > /dev/null
 mkfifo pipe
