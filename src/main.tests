@@ -454,6 +454,7 @@ table Concurrent | arguments: Str {
 }
 
 test "two commands at once act as if one ran after the other" with scenarios {
+  set_time_limit(120s)
   with_store(() => {
     write_file("first", "1,1\n")
     expect run_command("absorb s first").exit_code == 0
