@@ -1,7 +1,11 @@
 # Notes
 
 ## Open questions about the spec
-None.
+- **What should `resize` do with a size that's too small for the store's clusters?** The ticket
+  says that it sets the size, but also that no cluster changes, and rule 4 says that the file stays
+  within its size. For now it's refused with exit 1, and the message gives the least size that would
+  do. Should there be an option that widens the clusters until they fit, or that packs them into
+  fewer leaves? Either would change which clusters later baskets join.
 
 ## Rules that must always hold
 1. The clusters' counts, sums and sums of squares add up to exactly those of the baskets accepted.
@@ -11,7 +15,7 @@ None.
 3. A basket joins its nearest candidate cluster, and only if the width limit still holds. Nothing
    joins a cluster whose center is farther from it than the limit, in a rebuild or outside one. No
    cluster is ever wider than the limit.
-4. The file is never larger than its allowance, even during an interrupted rebuild.
+4. The file is never larger than its allowance, even during an interrupted rebuild or resize.
 5. A full store never turns a basket away. It widens its clusters and goes on.
 6. A damaged file is reported, and never shown as clusters.
 7. However long a line of baskets is, `absorb` and `label` hold no more than a few megabytes for it.
@@ -21,6 +25,8 @@ None.
 9. A basket's label is its nearest segment, or 0 just when that's farther than `--within`.
 10. Neither `segments` nor `label` changes a store, and `segments` holds up a save only while it
     reads.
+11. Resizing changes no cluster, and nothing else about a store but its size and its share of leaves.
+12. After a kill or a power cut during `resize`, the store opens with the old size or the new one.
 
 ## Other rules
 - A basket is a row of whole numbers, one for each product category, such as items or cents. The
@@ -40,8 +46,8 @@ None.
   leaves `12,3`, and a basket can't be taken out again.
 - Centers are compared as exact fractions. A tie for the nearest goes to the entry that comes first
   in its node.
-- The clusters depend only on the store's options and the baskets' order, and not on when it was
-  saved or killed.
+- The clusters depend only on the store's options, the baskets' order and where among them it was
+  resized, and not on when it was saved or killed.
 - A rebuild raises the width limit by at least a thirty-second, and aims for the width at which half
   of the clusters could join a neighbor: the least at which, in half of the leaves that have more
   than one cluster, half of them could join another there, by both width and distance. The limit
@@ -60,9 +66,18 @@ None.
   reported once its newline comes, and counts as one line. If the input ends first, it's held back
   with exit 1 for having no newline, even if it's blank so far. Lines that a store has already read
   aren't held to the limit when it resumes.
-- A second `absorb` on a store is refused while the first is running. `show`, `status` and
-  `segments` see the latest save, even one from the middle of a rebuild, and the next save waits
-  while they read. Any that start during that wait go after the save.
+- Only one `absorb` or `resize` runs on a store at a time, and another is refused, with the same
+  message whichever is running. `show`, `status` and `segments` see the latest save, even one from
+  the middle of a rebuild, and the next save or resize waits while they read. Any that start during
+  that wait go after it.
+- A store fits a new size if its trees, as they stand, have no more leaves and levels than a store
+  of that size can have. That counts the sixteenth of the leaves that's kept for a rebuild, so
+  `status` may then show more leaves than the figure after "of", and the store is simply full. A
+  higher `--spare` leaves fewer leaves, so it can be refused even at the same size.
+- An unfinished rebuild is still unfinished after a resize, and the next basket finishes it.
+- `resize` checks every page first, and refuses a damaged store. A refusal writes nothing.
+- If a disk error stops `resize`, the store keeps its old size, though its file may have got shorter.
+  Only if the disk also fails while the old size is being put back can it have the new one.
 - The file begins at 8 KiB and grows toward its allowance. K, M, G and T are powers of 1,024.
 - The format holds up to 65,535 columns, 2^48 baskets and 16 TiB. More is refused.
 - Centers and widths are rounded to three places, with a tie going to the even digit.
