@@ -68,6 +68,36 @@ pub fn least_allowance(columns: Columns, spare: SparePercent) -> Allowance {
   allowance
 }
 
+// The layout that this one's store would have, if it had been made with these options.
+pub fn Layout.resized(self, allowance: Allowance, spare: SparePercent) -> Layout? {
+  plan_with_pages(allowance, @columns, spare, @page_bytes)
+}
+
+// What a store's trees take up, and the level of the higher root.
+pub data Extent { leaves: Size, pages: Size, level: Size }
+
+// Whether a store can go on in this layout with its trees as they are. The leaves alone don't say,
+// as a rebuild's old tree keeps its height while it empties.
+pub fn Layout.can_hold(self, extent: Extent) -> Bool {
+  extent.leaves <= @max_leaves
+    and extent.pages <= @max_tree_pages()
+    and extent.level <= @max_root_level()
+}
+
+// The least allowance at which this layout, resized, can hold the trees. It may be more than the
+// format allows.
+pub fn Layout.least_to_hold(self, extent: Extent, spare: SparePercent) -> Int {
+  // More pages never hold less, so the most that are too few can be found a bit at a time.
+  var too_few = 0
+  for bit in reverse 0..32 {
+    pages = too_few + (1 << bit)
+    allowance = Allowance.of(@offset(pages)) else continue
+    if not (@resized(allowance, spare)?.can_hold(extent) else false) { too_few = pages }
+  }
+
+  @offset(too_few + 1)
+}
+
 fn usual_page_bytes(columns: Columns) -> PageBytes {
   (page_head_bytes + usual_min_capacity * entry_bytes(columns)).round_up(block_bytes)
 }

@@ -36,3 +36,41 @@ test "a header is refused if a store couldn't work in its layout" {
 
   expect header.decode(header.encode(header.Header { layout: unsound, width: 0 })) is none
 }
+
+test "a resized layout is the one that a new store would have" (
+  before: Allowance,
+  after: Allowance,
+  columns: Columns,
+  spares: [SparePercent; 2],
+) {
+  layout = plan(max(before, least_allowance(columns, spares[0])), columns, spares[0])
+    else panic("the least allowance is enough")
+  expect layout.resized(after, spares[1]) == plan(after, columns, spares[1])
+}
+
+test "a layout holds trees up to its leaves, its pages and its height" {
+  some(layout) = plan(1 << 20, 8, 25) else panic("a megabyte is enough")
+  most = Extent { leaves: 153, pages: 180, level: 3 }
+  expect layout.can_hold(most)
+  expect not layout.can_hold(
+    each(Extent { ..most, leaves: 154 }, Extent { ..most, pages: 181 }, Extent { ..most, level: 4 })
+  )
+}
+
+test "the least allowance for some trees holds them, and a byte less doesn't" (
+  leaves: u16,
+  pages: u16,
+  level: u8,
+  spare: SparePercent,
+) {
+  some(layout) = plan(1 << 20, 8, 25) else panic("a megabyte is enough")
+  extent = Extent { leaves, pages, level: 1 + level % 6 }
+  least = layout.least_to_hold(extent, spare)
+  expect layout.resized(least, spare)?.can_hold(extent) == true
+  expect layout.resized(least - 1, spare)?.can_hold(extent) != true
+}
+
+test "some trees need more than the largest allowance" {
+  some(layout) = plan(1 << 20, 8, 25) else panic("a megabyte is enough")
+  expect layout.least_to_hold(Extent { leaves: 1 << 30, pages: 1 << 30, level: 1 }, 90) > 1 << 44
+}
