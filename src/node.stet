@@ -656,3 +656,6 @@ fn Entry.save(edit self, level: Size, edit pager: Pager) {
 pub fn Entry.unload(edit self) {
   if @below is :loaded(child) and child.saved is some(link) { @below = :stored(link) }
 }
+
+// The child's page has been copied to this one.
+pub fn Entry.relink(edit self, link: Link) { @below = :stored(link) }

@@ -1,0 +1,34 @@
+// Moves a saved tree's pages away from the end of the file, so that the file can be cut shorter.
+//
+// The pager has the smaller layout, so it reads any page but only writes those that will stay. As
+// in a save, nothing in use is overwritten, and the move only happens once a header links to it.
+import ./node { Link, Node }
+import ./pager { Pager }
+
+// Copies the nodes that are beyond the pager's layout to free pages, along with the branches above
+// them, and returns the link to use from now on. It moves as many as it can while leaving
+// `reserved` pages free, for the branches above this one. Only one path is in memory at a time.
+pub fn move(link: Link, edit pager: Pager, reserved: Size = 0) -> Link {
+  if pager.free_pages() <= reserved { return link }
+
+  var node = pager.read(link)
+  has_changed = node.level > 0 and move_children(edit node, edit pager, reserved + 1)
+  if has_changed or is_beyond(link, pager) { pager.write(node) } else { link }
+}
+
+// Returns whether any of the branch's links has changed.
+fn move_children(edit branch: Node, edit pager: Pager, reserved: Size) -> Bool {
+  var has_changed = false
+  for at in 0..branch.entries.size {
+    :stored(link) = branch.entries[at].below else panic("the branch was just read")
+    if branch.level == 1 and not is_beyond(link, pager) { continue }
+
+    moved = move(link, edit pager, reserved)
+    branch.entries[at].relink(moved)
+    if moved != link { has_changed = true }
+  }
+
+  has_changed
+}
+
+fn is_beyond(link: Link, pager: Pager) -> Bool { link.page >= pager.layout.page_count() }
