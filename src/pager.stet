@@ -41,6 +41,9 @@ pub fn Pager.new(take file: io.File, layout: Layout, width: Width) -> Pager {
   Pager { file, layout, width }
 }
 
+// A new pager for the same file, which has yet to be told what's used.
+pub fn Pager.with_layout(take self, layout: Layout) -> Pager { Pager(take @file, layout, @width) }
+
 pub fn Pager.widen(edit self, width: Width) { @width = width }
 
 // Says what the saved trees use. This has to come before any write.
@@ -62,7 +65,7 @@ pub fn Pager.set_used(edit self, pages: [u32], leaves: Size) {
   }
 }
 
-// Cuts off what an interrupted save added to the file.
+// Cuts off the free pages at the end of the file, such as those of an interrupted save.
 pub fn Pager.trim(self) {
   claim before io.File.resize(_, size) {
     any io.File.size(_) returned was { size < was }

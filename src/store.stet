@@ -8,10 +8,11 @@
 import io
 import ./census { stays_within }
 import ./header { Header, Progress }
-import ./layout { Layout, block_bytes, first_page_at }
+import ./layout { Allowance, Columns, Extent, Layout, SparePercent, block_bytes, first_page_at }
 import ./locks
 import ./node { Limits }
 import ./pager { Damage, Pager }
+import ./relocation
 import ./room { height_fits, may_taper, trees_fit }
 import ./summary { Amount, Part, Summary, Width, basket_amount, max_count }
 import ./tree { Tree, Usage }
@@ -24,6 +25,18 @@ pub type TooManyBaskets {}
 
 pub TooManyBaskets is Shown {
   fn text(self) -> LogLine { "the store can't count any more baskets" }
+}
+
+// No store of this many columns can have the size that was asked for.
+pub data BelowLeast { columns: Columns }
+
+// The store's clusters need a larger size than was asked for.
+pub data TooFull { least: Int }
+
+pub TooFull is Shown {
+  fn text(self) -> LogLine {
+    "the clusters don't fit. With this --spare, they need at least {@least / 1024}K"
+  }
 }
 
 pub type Store {
@@ -95,17 +108,76 @@ pub fn open_to_write(path: Path, cache_bytes: Size = usual_cache_bytes) -> Store
   locks.become_writer(file)
   (saved, good_copy) = read_header(file)
   store = load(file, saved, cache_bytes)
+  take_over(path, store.pager.file, saved, good_copy)
+  store.pager.trim()
+  store
+}
 
+// Finishes what the last writer may have left unsynced.
+fn take_over(path: Path, file: io.File, saved: Header, good_copy: HeaderCopy) {
   // Whatever made the file may have been stopped before its name was on the disk.
   io.sync_parent(path)
 
   // The last run may have been stopped before its header was on the disk twice, or even once. Until
   // it is, the pages that it freed aren't safe to reuse.
-  store.pager.file.sync()
-  write_header(store.pager.file, saved, 1 - good_copy)
-  store.pager.file.sync()
-  store.pager.trim()
-  store
+  file.sync()
+  write_header(file, saved, 1 - good_copy)
+  file.sync()
+}
+
+// Gives a store the layout that it would have if it had been made with these options. Nothing is
+// written until the store is known to be whole, and to fit.
+pub fn resize(path: Path, allowance: Allowance, spare: SparePercent) {
+  file = io.open_to_write(path, create: false)
+  locks.become_writer(file)
+  (saved, good_copy) = read_header(file)
+  layout = saved.layout.resized(allowance, spare)
+    else fail BelowLeast { columns: saved.layout.columns }
+
+  store = load(file, saved, usual_cache_bytes)
+  extent = store.extent()
+  if not layout.can_hold(extent) { fail TooFull { least: layout.least_to_hold(extent, spare) } }
+  store.each_cluster(_ => {})  // This checks every page.
+
+  var pager = (take store.pager).with_layout(layout)
+  take_over(path, pager.file, saved, good_copy)
+  moved = move_pages(saved, edit pager)
+
+  // The file is cut before the header changes, so that it's never larger than its header allows.
+  pager.trim()
+  pager.file.sync()
+  write_header(pager.file, Header { ..moved, layout }, 0)
+  pager.file.sync()
+}
+
+fn Store.extent(self) -> Extent {
+  Extent {
+    leaves: @pager.leaves,
+    pages: @pager.layout.page_count() - @pager.free_pages(),
+    level: max(@tree.root.level, @old_tree.root.level),
+  }
+}
+
+// Moves the trees to within the pager's layout, and returns the header that then links to them.
+// Each round is saved at the old size, which frees the pages of the branches that it copied.
+fn move_pages(saved: Header, edit pager: Pager) -> Header {
+  var latest = saved
+
+  // This ends because a layout that can hold the trees has free pages for a whole path.
+  loop {
+    var usage = Usage {}
+    Tree.open(latest.tree, pager).add_usage(edit usage, pager)
+    Tree.open(latest.old_tree, pager).add_usage(edit usage, pager)
+    staying = usage.pages.filter(page => page < pager.layout.page_count())
+    pager.set_used(staying, usage.leaves)
+    if staying.size == usage.pages.size { return latest }
+
+    if latest.tree is some(root) { latest.tree = relocation.move(root, edit pager) }
+    if latest.old_tree is some(root) { latest.old_tree = relocation.move(root, edit pager) }
+    pager.file.sync()
+    write_header(pager.file, latest, 0)
+    pager.file.sync()
+  }
 }
 
 type HeaderCopy = Int where 0 <= it <= 1

@@ -630,3 +630,153 @@ test "whatever totals a file's pages have, it's refused or goes on counting" (se
   (was, added) = (totals_of_clusters(before), totals_of_baskets(baskets))
   for at, total in totals_of_clusters(saved_clusters()) { expect total == was[at] + added[at] }
 }
+
+fn resize_to(pages: Size) { resize("store", tiny_layout(pages).allowance, 0) }
+
+fn saved_header() -> Header { read_header(io.open("store")).0 }
+
+// All that a resize has to leave alone: each node's level and totals in order, and the header apart
+// from its layout and links.
+fn contents() -> (List<(Size, List<Summary>)>, Header) {
+  store = open_to_read("store")
+  var nodes = List<(Size, List<Summary>)>()
+  for tree in [store.tree, store.old_tree] {
+    tree.root.walk(0, store.pager, node => {
+      nodes.push((node.level, node.entries.map(entry => entry.summary)))
+    })
+  }
+
+  (nodes, Header { ..saved_header(), layout: tiny_layout(13), tree: none, old_tree: none })
+}
+
+// The fewest pages that have room for the saved trees' leaves and levels.
+fn least_pages() -> Size {
+  store = open_to_read("store")
+  var pages = 13
+  while tiny_layout(pages).max_leaves < store.pager.leaves
+      or tiny_layout(pages).max_root_level()
+        < max(store.tree.root.level, store.old_tree.root.level) {
+    pages += 1
+  }
+
+  pages
+}
+
+// Makes a roomy store that has these baskets, in pages that are scattered far into its file. With
+// some `steps`, it's that far into a rebuild.
+fn make_sprawling_store(baskets: [[Amount; 2]], steps: Size = 0, seed: u8 = 1) {
+  create("store", tiny_layout(200), 0)
+  var store = open_to_write("store"), rng = random.new(seed)
+  store.pager.set_used(List.filled_by(100, page => u32(page)).filter(_ => rng.below(8) > 0), 0)
+  for at, basket in baskets { store.absorb(basket, Progress { lines: at + 1 }) }
+  if steps > 0 { store.start_rebuild() }
+  for _ in 0..steps {
+    if not store.is_rebuilding() { break }
+    store.prepare_step()
+    store.old_tree.move_last(edit store.tree, store.pager.width, edit store.pager)
+  }
+
+  store.save_and_settle()
+}
+
+test "a store is resized just if its trees fit, keeps its contents, and goes on within its size" (
+  count: u8,
+  steps: u8,
+  seed: u8,
+  extra_pages: u8,
+) {
+  baskets = scattered(120, 10_000, seed)
+  make_sprawling_store(baskets[..count % 60], steps % 64, seed)
+  (bytes, before, least) = (Fs.files["store"], contents(), least_pages())
+  if least > 13 {
+    needed = tiny_layout(least).allowance
+    expect resize_to(least - 1) fails TooFull { least: needed }
+    expect Fs.files["store"] == bytes
+  }
+
+  pages = least + if extra_pages % 2 == 0 { 0 } else { Int(extra_pages) }
+  resize_to(pages)
+  expect saved_header().layout == tiny_layout(pages) and contents() == before
+  expect_sound(baskets)
+
+  resized = Fs.files["store"]
+  resize_to(pages)
+  expect Fs.files["store"] == resized
+
+  Fs.max_file_size = tiny_layout(pages).allowance
+  resume(baskets)
+  expect_sound(baskets)
+}
+
+test "a full store that's given more room goes on as if it had always had it" {
+  baskets = scattered(200, 10_000)
+  create("twin", tiny_layout(120), 0)
+  resume(baskets, "twin")
+  expect open_to_read("twin").rebuilds > 0
+
+  create("store", tiny_layout(26), 0)
+  var store = open_to_write("store")
+  for at, basket in baskets {
+    if store.pager.leaves == store.pager.layout.leaves_for_baskets() { break }
+    store.absorb(basket, Progress { lines: at + 1 })
+  }
+
+  store.save()
+  _ = take store
+  resize_to(120)
+  resume(baskets)
+  expect saved_clusters() == saved_clusters("twin")
+}
+
+test "a rebuild's old tree may be too tall for a size that has room for its leaves" {
+  baskets = scattered(50, 10_000)
+  make_sprawling_store(baskets)
+  var store = open_to_write("store")
+  store.pager.widen(1_000_000)
+  store.old_tree = replace(edit store.tree, Tree.empty())
+  while store.pager.leaves > 3 {
+    store.prepare_step()
+    store.old_tree.move_last(edit store.tree, store.pager.width, edit store.pager)
+  }
+
+  store.save()
+  _ = take store
+  least = least_pages()
+  expect tiny_layout(least - 1).max_leaves > 3
+  expect resize_to(least - 1) fails TooFull { .. }
+
+  resize_to(least)
+  expect_sound(baskets)
+}
+
+test "a damaged store isn't resized" {
+  make_sprawling_store(scattered(20, 1000))
+  var usage = Usage {}
+  store = open_to_read("store")
+  store.tree.add_usage(edit usage, store.pager)
+  _ = take store
+
+  page = usage.pages[each(0..usage.pages.size)]
+  Fs.files["store"][tiny_layout(200).offset(page) + 10] ^= 1
+  bytes = Fs.files["store"]
+  expect resize_to(each(40, 400)) fails Damage.bad_page(page)
+  expect Fs.files["store"] == bytes
+}
+
+test "a reader keeps the save that it opened, while the store is made smaller" {
+  make_sprawling_store(scattered(20, 1000))
+  before = saved_clusters()
+  (_, seen) = tasks.all(
+    () => {
+      _ = tasks.sleep(1s)
+      resize_to(40)
+    },
+    () => {
+      reader = open_to_read("store")
+      _ = tasks.sleep(2s)
+      reader.clusters()
+    },
+  )
+
+  expect seen == before and saved_clusters() == before
+}
