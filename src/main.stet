@@ -35,6 +35,7 @@ claim never uses Stdin except [io.reader_or_stdin, io.Reader.fill]
 // Groups similar shopping baskets into clusters, in a file of a fixed size.
 type Command =
   | create(store: cli.File, Create)  // make an empty store
+  | resize(store: cli.File, Resize)  // change a store's size, and none of its clusters
   | absorb(store: cli.File, input: cli.FileOrDash?, Absorb)  // add baskets, or resume adding them
   | show(store: cli.File, Show)  // print each cluster's size and center
   | status(store: cli.File)  // check every page, and describe the store
@@ -45,6 +46,11 @@ data Create {
   columns: Columns,          // how many amounts a basket has
   size: Text,                // the most that the file may take, such as 500K or 64M
   width: Width = 0,          // the width limit to begin with
+  spare: SparePercent = 25,  // the share kept free for saving; 50 is fastest, 0 holds the most
+}
+
+data Resize {
+  size: Text,                // the most that the file may take, such as 500K or 64M
   spare: SparePercent = 25,  // the share kept free for saving; 50 is fastest, 0 holds the most
 }
 
@@ -76,6 +82,7 @@ Create is cli.Cli {
   columns as "--columns N", size as "--size BYTES", spare as "--spare PERCENT"
 }
 
+Resize is cli.Cli { size as "--size BYTES", spare as "--spare PERCENT" }
 Absorb is cli.Cli { batch as "--batch N" }
 Show is cli.Cli
 
@@ -85,16 +92,27 @@ Segments is cli.Cli {
 
 Label is cli.Cli { within as "--within D" }
 
-fn create(path: Path, options: Create) {
-  size = settings.SizeBase.binary.parse_size(options.size)
+fn parse_allowance(text: Str) -> Allowance {
+  size = settings.SizeBase.binary.parse_size(text)
     else fail cli.invalid("clusters", "--size has to be a size, such as 500K or 64M")
-  allowance = Allowance.of(size) else fail cli.invalid("clusters", "--size has to be at most 16T")
-  planned = layout.plan(allowance, options.columns, options.spare) else {
-    least = layout.least_allowance(options.columns, options.spare)
-    fail cli.invalid("clusters", "--size has to be at least {least / 1024}K for this store")
-  }
+  Allowance.of(size) else fail cli.invalid("clusters", "--size has to be at most 16T")
+}
 
+fn too_small(columns: Columns, spare: SparePercent) -> cli.Error {
+  least = layout.least_allowance(columns, spare)
+  cli.invalid("clusters", "--size has to be at least {least / 1024}K for this store")
+}
+
+fn create(path: Path, options: Create) {
+  planned = layout.plan(parse_allowance(options.size), options.columns, options.spare)
+    else fail too_small(options.columns, options.spare)
   store.create(path, planned, options.width)
+}
+
+fn resize(path: Path, options: Resize) {
+  store.resize(path, parse_allowance(options.size), options.spare) catch store.BelowLeast(below) {
+    fail too_small(below.columns, options.spare)
+  }
 }
 
 fn absorb(path: Path, input_path: Path?, options: Absorb) {
@@ -147,6 +165,7 @@ fn label(path: Path, input_path: Path?, options: Label) {
 fn run() {
   match cli.read<Command>("clusters") {
     :create(file, options) => create(file.path(), options)
+    :resize(file, options) => resize(file.path(), options)
     :absorb(file, input, options) => absorb(file.path(), input?.path(), options)
     :show(file, options) => show(file.path(), options)
     :status(file) => status(file.path())

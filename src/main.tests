@@ -667,3 +667,113 @@ test "label treats long lines as absorb does" with scenarios {
     expect_read_as_by_absorb("1,1\n" + line + each("", "\n1,1\nx\n"), each(true, false))
   })
 }
+
+test "a store is made larger and smaller, and its input goes on from where it was" with scenarios {
+  with_tool(() => {
+    expect run_command("create shop --columns 2 --size 1M --width 3 --spare 10") == CommandResult {}
+    expect run_command("resize shop --size 4M") == CommandResult {}
+    expect run_command("status shop") == printed("""
+      columns: 2
+      baskets: 0
+      clusters: 0
+      width limit: 3.000
+      rebuilds: 0
+      leaves: 0 of 679
+      bytes: 8192 of 4194304
+      batch: 1
+      lines read: 0
+
+      """)
+    expect run_command("absorb shop", input: "1,1\n2,1\n50,0\n")
+      == printed("absorbed 3 baskets, 3 in all\n")
+
+    refused = run_command("resize shop --size 32K")
+    expect refused.exit_code == 2 and refused.stdout == "" and refused.stderr.contains("64K")
+    expect run_command("resize shop --size 500K --spare 50") == CommandResult {}
+    expect run_command("absorb shop", input: "1,1\n2,1\n50,0\n51,2\n1,2\n")
+      == printed("absorbed 2 baskets, 5 in all\n")
+    expect run_command("show shop --sums") == printed("3,4,4,6,6\n2,101,2,5101,4\n")
+  })
+}
+
+test "resize takes and refuses its options as create does, and gives the same store"
+    with scenarios {
+  with_tool(() => {
+    columns = each(2, 100)
+    options = each(
+      "--size 64K",
+      "--size 65535",
+      "--size 64K --spare 90",
+      "--size 1000001 --spare 0",
+      "--size 16T",
+      "--size 17T",
+      "--size big",
+      "--size 1M --spare 91",
+      "--spare 10",
+    )
+
+    expect run_command("create s --columns {columns} --size 2M --spare 10") == CommandResult {}
+    before = read_file_bytes("s")
+    made = run_command("create t --columns {columns} {options}")
+    resized = run_command("resize s {options}")
+    expect resized == CommandResult { ..made, stderr: made.stderr.replace("create", "resize") }
+    expect read_file_bytes("s") == (read_file_bytes("t") else before)
+  })
+}
+
+test "resize makes no store, and leaves another file alone" with scenarios {
+  with_tool(() => {
+    write_file("notes", "hello")
+    expect run_command("resize x --size 1M") == refusal("\"x\": no such file or folder")
+    expect run_command("resize notes --size 1M")
+      == refusal("it isn't a store, or its header is damaged")
+    expect read_file_bytes("x") is none and read_file_bytes("notes") == "hello".bytes
+  })
+}
+
+test "resize is refused while absorb runs, and a stopped absorb resumes after it" with scenarios {
+  with_store(() => {
+    process = start_command("absorb s --batch 7")
+    process.type_text("1,1\n")
+    _ = tasks.sleep(2s)
+    before = read_file_bytes("s")
+    expect run_command("resize s --size 1M")
+      == refusal("another run is adding baskets to the store")
+    expect read_file_bytes("s") == before
+
+    process.signal(:kill)
+    expect run_command("resize s --size 1M") == CommandResult {}
+    expect run_command("status s").stdout
+      .ends_with("1048576\nbatch: 7, unfinished\nlines read: 1\n")
+    expect run_command("absorb s --batch 7", input: "1,1\n1,2\n")
+      == printed("absorbed 1 basket, 2 in all\n")
+  })
+}
+
+// Runs the scene with a store called s, whose second save has left its pages beyond 200K.
+fn with_sprawling_store(scene: fn()) {
+  with_tool(() => {
+    expect run_command("create s --columns 10 --size 1M") == CommandResult {}
+    for batch in 1..=2 {
+      expect run_command("absorb s --batch {batch}", input: wide_baskets(260)).exit_code == 0
+    }
+
+    expect read_file_bytes("s") is some(bytes) and bytes.size > 200 * 1024
+    scene()
+  })
+}
+
+test "a size that the clusters don't fit is refused, with the least that they do" with scenarios {
+  with_sprawling_store(() => {
+    (bytes, before) = (read_file_bytes("s"), sums())
+    expect run_command("resize s --size 104K --spare 0")
+      == refusal("the clusters don't fit. With this --spare, they need at least 200K")
+    expect run_command("resize s --size 199K --spare 0").exit_code == 1
+    expect run_command("resize s --size 1M --spare 90").exit_code == 1
+    expect read_file_bytes("s") == bytes
+
+    expect run_command("resize s --size 200K --spare 0") == CommandResult {}
+    expect sums() == before
+    expect read_file_bytes("s") is some(cut) and cut.size <= 200 * 1024
+  })
+}
