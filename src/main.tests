@@ -777,3 +777,37 @@ test "a size that the clusters don't fit is refused, with the least that they do
     expect read_file_bytes("s") is some(cut) and cut.size <= 200 * 1024
   })
 }
+
+test "a store is made larger or not at all" with scenarios {
+  with_shop(() => {
+    check_all_or_nothing("resize shop --size 4M", reads: ["status shop", "show shop --sums"])
+  })
+}
+
+test "whatever fails, a store that's made smaller keeps its clusters and stays within its size"
+    with scenarios {
+  set_time_limit(120s)
+  with_sprawling_store(() => {
+    before = sums()
+    simulate(() => { _ = run_command("resize s --size 200K --spare 0") })
+    status = run_command("status s").stdout
+    size = if status.contains(" of 1048576\n") { 1 << 20 } else { 204_800 }
+    expect status.contains(" of {size}\n") and sums() == before
+    expect read_file_bytes("s") is some(bytes) and bytes.size <= size
+
+    expect run_command("resize s --size 200K --spare 0") == CommandResult {}
+    power_loss()
+    expect run_command("status s").stdout.contains(" of 204800\n") and sums() == before
+  })
+}
+
+test "a resize and another command at once act as if one ran after the other" with scenarios {
+  set_time_limit(120s)
+  with_sprawling_store(() => {
+    write_file("in", "1,1,0,0,0,0,0,0,0,1\n")
+    other = each("absorb s in --batch 3", "show s --sums", "resize s --size 300K")
+    shrink = "resize s --size 200K --spare 0"
+    (first, second) = each((shrink, other), (other, shrink))
+    check_concurrent(first, second, reads: ["show s --sums", "status s"], busy: ["another run"])
+  })
+}

@@ -145,9 +145,31 @@ pub fn resize(path: Path, allowance: Allowance, spare: SparePercent) {
 
   // The file is cut before the header changes, so that it's never larger than its header allows.
   pager.trim()
-  pager.file.sync()
-  write_header(pager.file, Header { ..moved, layout }, 0)
-  pager.file.sync()
+  resized = Header { ..moved, layout }
+  publish(pager.file, resized) catch e {
+    if resized != moved { take_back(path, pager.file, moved, resized) }
+    fail e
+  }
+}
+
+// Makes this the store's header, once all that came before it is on the disk.
+fn publish(file: io.File, saved: Header) {
+  file.sync()
+  write_header(file, saved, 0)
+  file.sync()
+}
+
+// A write or a sync that fails may still take effect. If it has, this puts the header back as it
+// `was`. That takes another handle, as nothing can be written through one whose sync has failed.
+fn take_back(path: Path, failed: io.File, was: Header, attempted: Header) {
+  file = io.open_to_write(path, create: false)
+  if read_header(file).0 != attempted { return }
+  locks.unlock_header(failed)
+
+  // The first copy was synced if the second has been touched. If not, only the second is safe.
+  is_second_safe = file.read_exact(block_bytes, block_bytes) == header.encode(was)
+  write_header(file, was, if is_second_safe { 0 } else { 1 })
+  file.sync()
 }
 
 fn Store.extent(self) -> Extent {
@@ -174,9 +196,7 @@ fn move_pages(saved: Header, edit pager: Pager) -> Header {
 
     if latest.tree is some(root) { latest.tree = relocation.move(root, edit pager) }
     if latest.old_tree is some(root) { latest.old_tree = relocation.move(root, edit pager) }
-    pager.file.sync()
-    write_header(pager.file, latest, 0)
-    pager.file.sync()
+    publish(pager.file, latest)
   }
 }
 

@@ -398,9 +398,9 @@ fn undisturbed_run() -> (List<[Amount; 2]>, List<Summary>) {
 
 type Fault = kill | power_cut | garbling_power_cut | failed_change
 
-// Resumes the store, with a fault after that many changes to the disk. Returns false if the run
-// finished first.
-fn is_interrupted(baskets: [[Amount; 2]], fault: Fault, changes: Int) -> Bool {
+// Does the work, with a fault after that many changes to the disk. Returns false if it finished
+// first.
+fn is_interrupted<E>(fault: Fault, changes: Int, work: fn() fails E | io.Error) -> Bool {
   Fs.garbles_torn_writes = fault is :garbling_power_cut
   if fault is :kill | :failed_change {
     Fs.failing_changes = [changes]
@@ -409,7 +409,7 @@ fn is_interrupted(baskets: [[Amount; 2]], fault: Fault, changes: Int) -> Bool {
   }
 
   var has_failed = false
-  resume(baskets) catch io.Error(_) { has_failed = true }
+  work() catch io.Error(_) { has_failed = true }
   Fs.failing_changes = []
   match fault {
     :kill => Disk.kill_process()
@@ -428,7 +428,7 @@ test "a run that's stopped at any write resumes to the very same clusters" {
   loop {
     io.remove("store")
     create("store", tiny_layout(26), 0)
-    if not is_interrupted(baskets, fault, changes) { break }
+    if not is_interrupted(fault, changes, () => resume(baskets)) { break }
 
     expect_sound(baskets)
     if open_to_read("store").is_rebuilding() { rebuilds_interrupted += 1 }
@@ -445,7 +445,7 @@ test "so does one that's stopped again and again" (faults: List<(Fault, u8)>) {
   create("store", tiny_layout(26), 0)
   var lines = 0
   for (fault, changes) in faults {
-    if not is_interrupted(baskets, fault, changes % 40) { lines = baskets.size }
+    if not is_interrupted(fault, changes % 40, () => resume(baskets)) { lines = baskets.size }
     expect_sound(baskets)
     expect open_to_read("store").progress.lines >= lines  // A finished run is never undone.
   }
@@ -662,12 +662,18 @@ fn least_pages() -> Size {
   pages
 }
 
+// A real store has written every page before its last, so its file has no holes.
+fn skip_pages(edit pager: Pager, is_skipped: fn() -> Bool) {
+  pager.file.write_at(first_page_at, List.filled(100 * pager.layout.page_bytes, u8(0)))
+  pager.set_used(List.filled_by(100, page => u32(page)).filter(_ => is_skipped()), 0)
+}
+
 // Makes a roomy store that has these baskets, in pages that are scattered far into its file. With
 // some `steps`, it's that far into a rebuild.
 fn make_sprawling_store(baskets: [[Amount; 2]], steps: Size = 0, seed: u8 = 1) {
   create("store", tiny_layout(200), 0)
   var store = open_to_write("store"), rng = random.new(seed)
-  store.pager.set_used(List.filled_by(100, page => u32(page)).filter(_ => rng.below(8) > 0), 0)
+  skip_pages(edit store.pager, () => rng.below(8) > 0)
   for at, basket in baskets { store.absorb(basket, Progress { lines: at + 1 }) }
   if steps > 0 { store.start_rebuild() }
   for _ in 0..steps {
@@ -779,4 +785,129 @@ test "a reader keeps the save that it opened, while the store is made smaller" {
   )
 
   expect seen == before and saved_clusters() == before
+}
+
+// Writes a tree with a leaf for each basket, and two entries in each branch.
+fn thin_tree(baskets: [[Amount; 2]], edit for_leaves: Pager, edit for_branches: Pager) -> Entry {
+  if baskets.size == 1 {
+    cluster = Summary.of_basket(baskets[0])
+    leaf = Node { level: 0, entries: [Entry.of_cluster(cluster)] }
+    return Entry.of_page(cluster, for_leaves.write(leaf))
+  }
+
+  var entries = List<Entry>()
+  for half in baskets.chunks(baskets.size / 2) {
+    entries.push(thin_tree(half, edit for_leaves, edit for_branches))
+  }
+
+  branch = Node { level: [1, 2, 4, 8, 16, 32].count(size => size < baskets.size), entries }
+  Entry.of_page(Entry.of_node(branch).summary, for_branches.write(branch))
+}
+
+// Its leaves all have to move, and at its least size there's no room to copy all of its branches.
+fn make_thin_store(baskets: [[Amount; 2]]) {
+  var for_leaves = helpers.tiny_pager(200), for_branches = helpers.tiny_pager(200)
+  skip_pages(edit for_leaves, () => true)
+  :stored(root) =
+    thin_tree(baskets, edit for_leaves, edit for_branches).below else panic("it was written")
+  progress = Progress { lines: baskets.size }
+  saved = Header { layout: tiny_layout(200), width: 0, baskets: baskets.size, progress, tree: root }
+  publish(for_leaves.file, saved)
+}
+
+// `saves` is how many it takes to move the pages.
+table Resizing      | saves: Int {
+  larger            | 0
+  smaller           | 1
+  during_a_rebuild  | 1
+  with_little_spare | 2
+}
+
+test "a resize that's stopped at any write leaves the old size or the new, and can be run again" {
+  set_time_limit(120s)
+  baskets = scattered(32, 10_000)
+  (fault, resizing) = (each(Fault.all), each(Resizing.all))
+  var changes = 0, roots = Set<u32>()
+  loop {
+    io.remove("store")
+    match resizing {
+      :larger | :smaller => make_sprawling_store(baskets)
+      :during_a_rebuild => make_sprawling_store(baskets, steps: 12)
+      :with_little_spare => make_thin_store(baskets)
+    }
+
+    (before, pages) = (contents(), if resizing is :larger { 400 } else { least_pages() })
+    if not is_interrupted(fault, changes, () => resize_to(pages)) { break }
+
+    found = saved_header()
+    expect [tiny_layout(200), tiny_layout(pages)].has(found.layout) and contents() == before
+    expect_sound(baskets)
+    if (found.old_tree else found.tree) is some(root) { roots.add(root.checksum) }
+
+    resize_to(pages)
+    Disk.restart(changes)
+    expect saved_header().layout == tiny_layout(pages) and contents() == before
+    expect_sound(baskets)
+    changes += 1
+  }
+
+  expect roots.size == 1 + resizing.saves
+}
+
+test "a resize that fails at any call leaves the store as it was" {
+  set_time_limit(120s)
+  baskets = scattered(12, 10_000)
+  (pages, loses_power) = (each(30, 400), each(false, true))
+  var calls = 0, failures = 0
+  while calls < 150 {
+    io.remove("store")
+    make_sprawling_store(baskets)
+    before = contents()
+    Fs.failing_calls = [calls]
+    var expected = tiny_layout(pages)
+    resize_to(pages) catch io.Error(_) {
+      expected = tiny_layout(200)
+      failures += 1
+    }
+
+    Fs.failing_calls = []
+    if loses_power { Disk.restart(calls) }
+    expect saved_header().layout == expected and contents() == before
+    expect_sound(baskets)
+    calls += 1
+  }
+
+  expect 20 < failures < calls
+}
+
+test "a power cut while a failed resize puts the old size back loses nothing" {
+  baskets = scattered(5, 100)
+  create("store", tiny_layout(26), 0)
+  resume(baskets)
+  (failing, later) = (each(0..12), each(1..6))
+  Fs.garbles_torn_writes = true
+  Fs.failing_changes = [failing]
+  Disk.power_loss_after = failing + later
+  resize_to(40) catch io.Error(_) {}
+  Fs.failing_changes = []
+  Disk.restart(each(0..8))
+  expect [tiny_layout(26), tiny_layout(40)].has(saved_header().layout)
+  expect_sound(baskets)
+}
+
+test "a failed resize and a reader that's waiting for it don't wait for each other" {
+  create("store", tiny_layout(26), 0)
+  (file, was) = (io.open_to_write("store"), saved_header())
+  attempted = Header { ..was, layout: tiny_layout(40) }
+  write_header(file, attempted, 0)
+  locks.lock_header(file, :exclusive)
+  _ = tasks.all(
+    () => {
+      _ = tasks.sleep(1s)
+      take_back("store", file, was, attempted)
+    },
+    () => open_to_read("store").baskets,
+  )
+
+  expect saved_header() == was
 }
