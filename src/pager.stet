@@ -71,6 +71,12 @@ pub fn Pager.trim(self) {
     any io.File.size(_) returned was { size < was }
   }
 
+  // It leaves the file within the allowance.
+  claim if succeeds and first_page_at <= @layout.allowance {
+    (any io.File.size(_) returned was { was <= @layout.allowance })
+      or any io.File.resize(_, size) returned _ { size <= @layout.allowance }
+  }
+
   claim never uses files except [files.read, io.File.resize]
 
   if @file.size() > @layout.offset(@end) { @file.resize(@layout.offset(@end)) }

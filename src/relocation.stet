@@ -2,6 +2,7 @@
 //
 // The pager has the smaller layout, so it reads any page but only writes those that will stay. As
 // in a save, nothing in use is overwritten, and the move only happens once a header links to it.
+import ./census { is_within }
 import ./node { Link, Node }
 import ./pager { Pager }
 
@@ -9,6 +10,14 @@ import ./pager { Pager }
 // them, and returns the link to use from now on. It moves as many as it can while leaving
 // `reserved` pages free, for the branches above this one. Only one path is in memory at a time.
 pub fn move(link: Link, edit pager: Pager, reserved: Size = 0) -> Link {
+  // A page that's written has just the clusters, or the totals, of one that was read.
+  claim before Pager.write(_, written) {
+    any Pager.read(_, _) returned found { has_same_totals(written, found) }
+  }
+
+  claim before Pager.write(writer, _) { writer.layout == old pager.layout }
+  claim pager.free_pages() >= min((old pager).free_pages(), reserved)
+
   if pager.free_pages() <= reserved { return link }
 
   var node = pager.read(link)
@@ -18,6 +27,17 @@ pub fn move(link: Link, edit pager: Pager, reserved: Size = 0) -> Link {
 
 // Returns whether any of the branch's links has changed.
 fn move_children(edit branch: Node, edit pager: Pager, reserved: Size) -> Bool {
+  claim has_same_totals(branch, old branch)
+  claim before Pager.write(_, written) {
+    any Pager.read(_, _) returned found { has_same_totals(written, found) }
+  }
+
+  claim before Pager.write(writer, _) { writer.layout == old pager.layout }
+
+  proved require branch.level > 0 and is_within(branch, pager.width)
+  claim is_within(branch, pager.width)
+  claim pager.free_pages() >= min((old pager).free_pages(), reserved)
+
   var has_changed = false
   for at in 0..branch.entries.size {
     :stored(link) = branch.entries[at].below else panic("the branch was just read")
@@ -29,6 +49,12 @@ fn move_children(edit branch: Node, edit pager: Pager, reserved: Size) -> Bool {
   }
 
   has_changed
+}
+
+spec fn has_same_totals(one: Node, other: Node) -> Bool {
+  one.level == other.level
+    and one.entries.size == other.entries.size
+    and every at, entry in one.entries { identical(entry.summary, other.entries[at].summary) }
 }
 
 fn is_beyond(link: Link, pager: Pager) -> Bool { link.page >= pager.layout.page_count() }

@@ -128,6 +128,45 @@ fn take_over(path: Path, file: io.File, saved: Header, good_copy: HeaderCopy) {
 // Gives a store the layout that it would have if it had been made with these options. Nothing is
 // written until the store is known to be whole, and to fit.
 pub fn resize(path: Path, allowance: Allowance, spare: SparePercent) {
+  // Each header that's written has the old layout or the size that's asked for, and all the rest
+  // of what was read, apart from where the roots are.
+  claim before write_header(_, written, _) {
+    any read_header(_) returned found {
+      is_same_store(written, found.0)
+        and (written.layout == found.0.layout or written.layout.allowance == allowance)
+    }
+  }
+
+  // It starts as any writer does, and its pages are all within the new size.
+  claim before take_over(_, _, kept, kept_copy) {
+    any read_header(_) returned found { kept == found.0 and kept_copy == found.1 }
+  }
+
+  claim before Pager.write(writer, _) {
+    take_over returned _ and writer.layout.allowance == allowance
+  }
+
+  claim before Pager.trim(_) { take_over returned _ }
+
+  // A header only follows its synced pages, and a new size only follows the synced cut.
+  claim before write_header(_, _, _) {
+    after Pager.write(_, _) returned _ { io.File.sync returned _ }
+  }
+
+  claim before publish(_, written) {
+    (any read_header(_) returned found { written.layout == found.0.layout })
+      or any Pager.trim(trimmed) returned _ { trimmed.layout == written.layout }
+  }
+
+  claim if succeeds {
+    any publish(_, written) returned _ { written.layout.allowance == allowance }
+      and after write_header(_, _, _) returned _ { io.File.sync returned _ }
+  }
+
+  claim if fails locks.InUse(_) or fails BelowLeast(_) or fails TooFull(_) {
+    io.File.write_at never called and io.File.resize never called
+  }
+
   file = io.open_to_write(path, create: false)
   locks.become_writer(file)
   (saved, good_copy) = read_header(file)
@@ -152,8 +191,16 @@ pub fn resize(path: Path, allowance: Allowance, spare: SparePercent) {
   }
 }
 
+spec fn is_same_store(one: Header, other: Header) -> Bool {
+  Header { ..one, layout: other.layout, tree: other.tree, old_tree: other.old_tree } == other
+    and (one.tree is none) == (other.tree is none)
+    and (one.old_tree is none) == (other.old_tree is none)
+}
+
 // Makes this the store's header, once all that came before it is on the disk.
 fn publish(file: io.File, saved: Header) {
+  claim before write_header(_, written, _) { written == saved and io.File.sync returned _ }
+
   file.sync()
   write_header(file, saved, 0)
   file.sync()
@@ -187,6 +234,8 @@ fn move_pages(saved: Header, edit pager: Pager) -> Header {
 
   // This ends because a layout that can hold the trees has free pages for a whole path.
   loop {
+    invariant is_same_store(latest, saved) and latest.layout == saved.layout
+
     var usage = Usage {}
     Tree.open(latest.tree, pager).add_usage(edit usage, pager)
     Tree.open(latest.old_tree, pager).add_usage(edit usage, pager)
