@@ -32,6 +32,13 @@ those in a file. Then label any baskets with them, while the store moves on:
 - **`create STORE --columns N --size BYTES`** makes an empty store. `--width` is the first width
   limit, 0 by default. A cluster's width is the root mean square distance between two of its baskets.
   The same limit bounds how far a basket can be from the center of a cluster that it joins.
+- **`resize STORE --size BYTES`** changes a store's size, up or down, and none of its clusters. It
+  takes `--size` and `--spare` as `create` does, so `--spare` is 25 again unless you give it. The
+  width limit and the place in the input stay as they are. It's refused while `absorb` is running.
+  - If the clusters don't fit, it's refused, and tells you the least size that would do. A lower
+    `--spare` needs less. At that least size the store is full, so new baskets soon widen it.
+  - It works in place, and needs no other disk space. After a kill or a power cut, the store has
+    the old size or the new one, and you can run it again.
 - **`absorb STORE [INPUT]`** adds baskets from a file or standard input. Each is a line of 32-bit
   whole numbers with commas between them, and has to end with a newline. Blank lines and those that
   begin with `#` are ignored. Any line may have up to 1,048,576 bytes before its newline, counting a
@@ -74,7 +81,8 @@ it's only synced about once a second, unless the cache of 64 MiB of pages fills.
 million baskets of 8 columns took 0.6 s in a 1M store and 6 s in a 64M one, or 0.4 s and 3 s at 50.
 `show` holds all of its output in memory, to sort it, and `segments` holds all the clusters. On four
 cores, a 64M store of a million clusters took `segments` 190 MB and under a second, or 3 s when the
-clusters were almost as far from each of 500 groups.
+clusters were almost as far from each of 500 groups. `resize` reads every page, and took 1.5 s and
+13 MB for a store of 1 GB.
 
 ## What's proved
 These are about the tree as it's held in memory, what's handed to the disk, and what's asked of the
@@ -95,7 +103,8 @@ input. That a page reads back as it was written is only tested.
   never falls while baskets are absorbed, and each rebuild raises it by more than a thirty-second.
 - **The allowance.** No page is written beyond the allowance, and no header beyond the first 8 KiB.
   Nothing else changes the file, apart from making it at 8 KiB and trimming it to a smaller size.
-  A plan has the allowance that's asked for, and opening and saving pass it on unchanged.
+  A plan has the allowance that's asked for, and opening and saving pass it on unchanged. For
+  `resize`, that's the new allowance. That it only writes pages when it shrinks is only tested.
 - **Free pages.** A save has a free page for every node that has changed, and leaves none out. That
   holds because a step is only taken after a check that there's room for it. The check is proved to
   pass, in a rebuild too, from when an empty store is opened until its cache is first emptied.
@@ -105,6 +114,13 @@ input. That a page reads back as it was written is only tested.
   other is written. A writer that opens a store syncs it and its name, rewrites the header starting
   with the copy that it didn't read, and syncs again. When a run ends, or stops at a bad line, its
   last write has been synced.
+- **Resizing.** Each page that `resize` writes has exactly the clusters, or the totals, of one that
+  it read. That the copies are linked in the right places, so that `show` prints the same, is only
+  tested. Each header that it writes has the old layout or the size that's asked for, and the same
+  limit, counts, batch and place in the input. Pages are synced before the header that follows them,
+  and the file is cut to within the new size and synced before that size is written. If it succeeds,
+  that size has been written and synced. If it's refused because the store is in use or the size is
+  too small, it has written nothing.
 - **Long lines.** `absorb` and `label` never ask for more than 1,048,577 bytes of their baskets at
   once. The memory that they then use was only measured by hand, at about 2 MB more for a line of
   2 GB. `label` took under 3 MB for a million baskets, and the same for 50 million.
@@ -138,6 +154,9 @@ save it. If any of that fails, the store is reported as damaged, and its last sa
 - The width that a rebuild aims for, to within a thousandth or two.
 - Resuming. A simulated run is stopped at each of its writes, by a kill, a power cut or a disk
   error, and has to end with the very same clusters. The built program is killed too.
+- That `resize` is refused just when the trees don't fit, the least size that it gives, and that
+  `absorb` then goes by the new size. A simulated resize is stopped at each of its writes, and has
+  to leave the same trees at the old size or the new, or at the old after an error.
 - Batches: that a repeated command counts nothing twice, and that a stopped one holds up the next.
 - Which clusters start a group, and how segments are ranked and numbered. The segments are compared
   with a plain model in fractions, on small sets of clusters with many ties.
