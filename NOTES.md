@@ -25,7 +25,7 @@
 9. A basket's label is its nearest segment, or 0 just when that's farther than `--within`.
 10. Neither `segments` nor `label` changes a store, and `segments` holds up a save only while it
     reads.
-11. Resizing changes no cluster, and nothing else about a store but its size and its share of leaves.
+11. Resizing changes no cluster. It only changes the store's size, and how many leaves it may have.
 12. After a kill or a power cut during `resize`, the store opens with the old size or the new one.
 
 ## Other rules
