@@ -85,42 +85,47 @@ clusters were almost as far from each of 500 groups. `resize` reads every page, 
 13 MB for a store of 1 GB.
 
 ## What's proved
-These are about the tree as it's held in memory, what's handed to the disk, and what's asked of the
-input. That a page reads back as it was written is only tested.
+The proofs are about the clusters in memory, and where and in what order things are written. Three
+things that they rely on are only tested:
+- That the store opens again with what was saved. That needs each page to read back as it was
+  written, the header to lead to the right pages, and no page in use to be overwritten or cut off.
+- That the options and lines that you give reach these rules unchanged, and that the answers are
+  printed correctly.
+- That the floats which find a nearest center are close enough to the true distances. Close calls
+  are settled exactly, and `label` uses no floats.
+
+The rules:
 - **Totals.** Absorbing a basket adds exactly its count, amounts and squares to the tree's totals,
   and one that fails adds nothing. No split, and no step of a rebuild, changes them. Each branch's
   totals equal those of the entries below it.
-- **The nearest cluster.** At each level, a basket goes to the entry whose center is exactly the
-  nearest, and to the first of a tie. That supposes that floats round by less than a fixed margin,
-  inside which centers are compared exactly. The margin is only tested.
-- **Joining.** In its leaf, a basket joins that cluster if the result is within the store's current
-  width limit, and so is the basket's distance from the center before the join. Otherwise it joins
-  none. The same goes for a cluster that a rebuild adds to the new tree, by the distance between the
-  centers. Both tests are exact. However big a cluster is, it never takes in a group whose average
-  differs from its own by more than the limit in any column.
-- **Width.** No cluster in the store is wider than the limit, even during a rebuild, and no page is
-  written with one that is. A cluster that's read from a page is checked as it's read. The limit
-  never falls while baskets are absorbed, and each rebuild raises it by more than a thirty-second.
-- **The allowance.** No page is written beyond the allowance, and no header beyond the first 8 KiB.
-  Nothing else changes the file, apart from making it at 8 KiB and trimming it to a smaller size.
-  A plan has the allowance that's asked for, and opening and saving pass it on unchanged. For
-  `resize`, that's the new allowance. That it only writes pages when it shrinks is only tested.
-- **Free pages.** A save has a free page for every node that has changed, and leaves none out. That
-  holds because a step is only taken after a check that there's room for it. The check is proved to
-  pass, in a rebuild too, from when an empty store is opened until its cache is first emptied.
-  Each step of a rebuild moves at least one basket out of the old tree.
-- **The order of a save.** Its pages are synced before its header is written, and that has the
-  store's current limit, count and place in the input. One copy of the header is synced before the
-  other is written. A writer that opens a store syncs it and its name, rewrites the header starting
-  with the copy that it didn't read, and syncs again. When a run ends, or stops at a bad line, its
-  last write has been synced.
-- **Resizing.** Each page that `resize` writes has exactly the clusters, or the totals, of one that
-  it read. That the copies are linked in the right places, so that `show` prints the same, is only
-  tested. Each header that it writes has the old layout or the size that's asked for, and the same
-  limit, counts, batch and place in the input. Pages are synced before the header that follows them,
-  and the file is cut to within the new size and synced before that size is written. If it succeeds,
-  that size has been written and synced. If it's refused because the store is in use or the size is
-  too small, it has written nothing.
+- **The nearest cluster.** At each level of the tree, a basket goes to the nearest center, and to
+  the first of a tie.
+- **Joining.** A basket joins the cluster that it reaches just when the result is within the width
+  limit, and so is the basket's distance from the center before the join. Otherwise it joins none.
+  Both tests are exact. The same goes for each cluster that a rebuild moves singly, by the distance
+  between the centers. However big a cluster is, it never takes in a group whose average differs
+  from its own by more than the limit in any column.
+- **Width.** No cluster is wider than the limit, even during a rebuild, and none that's wider is
+  written or accepted from the file. The limit never falls while baskets are absorbed, and each
+  rebuild raises it by more than a thirty-second.
+- **The allowance.** The file starts at 8 KiB, and nothing is written beyond the store's size.
+  Opening and saving don't change that size. `resize` is proved to write within the new size. That
+  the file also stays within the old one until the change is only tested.
+- **Room to save.** A save has a free page for each part of the tree that has changed, and leaves
+  none out, because room is checked before every step. That the check passes is proved only for a
+  run that starts with an empty store, until its cache first fills. Each step of a rebuild moves at
+  least one basket out of the old tree.
+- **The order of a save.** Its pages are synced before its header is written, and the header has the
+  current limit, count and place in the input. A save syncs one copy of the header before it writes
+  the other. On opening a store, `absorb` syncs the file and its name, and rewrites the header,
+  starting with the copy that it didn't read. When a run ends, or stops at a bad line, all that it
+  wrote has been synced. That it has written all of its baskets by then is only tested.
+- **Resizing.** Each page that `resize` copies has the same clusters or totals as one that it read,
+  and is synced before the next header. Each header has the old size or the one that you asked for,
+  and the same limit, counts, batch and place in the input. If it's refused because the store is in
+  use or the size is too small, it has written nothing. The rest is only tested: that `show` prints
+  the same afterwards, that the new size and `--spare` take effect, and that the file is cut before
+  a smaller size is recorded.
 - **Long lines.** `absorb` and `label` never ask for more than 1,048,577 bytes of their baskets at
   once. The memory that they then use was only measured by hand, at about 2 MB more for a line of
   2 GB. `label` took under 3 MB for a million baskets, and the same for 50 million.
@@ -129,12 +134,12 @@ input. That a page reads back as it was written is only tested.
   even in the middle of a rebuild, is only tested.
 - **Merging.** Each merge is of the pair of groups that's exactly the cheapest at the time, with a
   tie going to the earliest first member and then the earliest second. Merging stops at K groups.
-- **A cluster's group.** The group that's chosen for a cluster is the first of the nearest,
-  supposing the same margin for floats. Segment 0 is chosen just when that's farther than D, or
-  there's no group. A group is never chosen if its average differs from the cluster's by more than D
-  in any column. That the cluster is then added to the chosen segment is only tested.
-- **Labels.** The label that's worked out for a basket is its exactly nearest segment, the lowest of
-  a tie, and is 0 just when every segment is farther than D. That involves no floats.
+- **A cluster's group.** The group that's chosen for a cluster is the first of the nearest. Segment
+  0 is chosen just when that's farther than D, or there's no group. A group is never chosen if its
+  average differs from the cluster's by more than D in any column. That the cluster is then added
+  to the chosen segment is only tested.
+- **Labels.** A basket's label is its exactly nearest segment, the lowest of a tie, and is 0 just
+  when every segment is farther than D.
 - **Only reading.** `segments` and `label` can't change any file, apart from printing.
 
 ## What's checked as it runs
@@ -145,8 +150,8 @@ save it. If any of that fails, the store is reported as damaged, and its last sa
 ## What's only tested
 - Reading baskets, printing clusters, and writing pages and headers and reading them back.
 - Which lines are too long, and refusing, skipping and resuming past them.
-- The margin for rounding, on exact ties at every size. Each basket and each step of a rebuild is
-  also compared with an exact model, in up to five columns.
+- That the floats are close enough, on exact ties at every size. Each basket and each step of a
+  rebuild is also compared with an exact model, in up to five columns.
 - That there's room for each step once the tree has been read back from its pages, and that a page
   which is counted as free isn't part of the last save.
 - That a store is rebuilt just when it's full, that a rebuild only moves a leaf whole if it has no
