@@ -505,6 +505,39 @@ test "the segments are printed, with segment 0 last, and the store is left alone
   })
 }
 
+// A line for each basket of one column, from `first` to `last`.
+fn sequence(first: Int, last: Int) -> Text {
+  List.filled_by(last - first + 1, at => "{first + at}\n").join("")
+}
+
+test "three kinds that are far apart are found, however roomy the store is" with scenarios {
+  with_tool(() => {
+    expect run_command("create s --columns 1 --size {each("64K", "1M")}") == CommandResult {}
+    input = sequence(1, 1000) + sequence(100_001, 101_000) + sequence(200_001, 201_000)
+    expect run_command("absorb s", input: input).exit_code == 0
+    expect run_command("segments s --count 3")
+      == printed("1,1000,408.452,500.500\n2,1000,408.452,100500.500\n3,1000,408.452,200500.500\n")
+  })
+}
+
+test "a few hundred larger clusters don't take all of the groups" with scenarios {
+  with_tool(() => {
+    expect run_command("create s --columns 1 --size 1M") == CommandResult {}
+    input = "10\n10\n5\n5\n2\n2\n"
+      + List.filled_by(200, at => "{20 + 3 * at}\n".repeat(5)).join("")
+      + sequence(1001, 2000)
+      + sequence(5001, 6000)
+    expect run_command("absorb s", input: input).exit_code == 0
+    expect run_command("segments s --count 4") == printed("""
+      1,1006,246.702,316.634
+      2,1000,408.452,1500.500
+      3,502,205.145,5749.500
+      4,498,203.512,5249.500
+
+      """)
+  })
+}
+
 test "an empty store has no segments" with scenarios {
   with_store(() => expect run_command("segments s --count 1") == CommandResult {})
 }
