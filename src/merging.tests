@@ -20,6 +20,41 @@ test "only the first 500 clusters start a group" {
   expect starting_groups(clusters, 1) == [clusters[501]] + clusters[..499]
 }
 
+// Up to five kinds of basket, which are a million apart. Each is a run of clusters of one size, and
+// there are often more than 500 in all.
+fn random_kinds(edit rng: random.Rng) -> List<List<Summary>> {
+  List.filled_by(1 + rng.below(5), kind => {
+    size = [1, 1, 2, 3, 40, 1 << 36][rng.below(6)]
+    clusters = [1 + rng.below(5), 250, 1 + rng.below(600)][rng.below(3)]
+    List.filled_by(clusters, at => copies(size, [kind * 1_000_000 + at / 2, -(at % 2)]))
+  })
+}
+
+test "a kind with a five-hundredth of the baskets gets a group, whatever its clusters' size" (
+  seed: u64,
+) {
+  var rng = random.new(seed)
+  kinds = random_kinds(edit rng)
+  clusters = kinds.flat_map(kind => kind)
+  groups = starting_groups(clusters, 1)
+  total = clusters.sum(cluster => Int(cluster.count))
+  expect groups.size <= 500
+  for number, kind in kinds {
+    if 500 * kind.sum(cluster => Int(cluster.count)) >= total {
+      expect groups.any(group => group.columns[0].sum / group.count / 1_000_000 == number)
+    }
+  }
+}
+
+test "the starting groups are those of the model" (seed: u64) {
+  var rng = random.new(seed)
+  var clusters = random_kinds(edit rng).flat_map(kind => kind)
+  rng.shuffle(edit clusters)
+  min_size = 1 + rng.below(3)
+  expect starting_groups(clusters, min_size).map(group => model.of_summary(group))
+    == segment_model.starting_groups(clusters.map(cluster => model.of_summary(cluster)), min_size)
+}
+
 test "two small groups merge before two large ones that are nearer" {
   expect merged([(100, 0), (100, 1), (1, 50), (1, 59)], 3) == [(100, 0), (100, 100), (2, 109)]
 }

@@ -49,12 +49,31 @@ fn outranks(a: Group, b: Group) -> Bool {
   false
 }
 
+// The groups before any is merged.
+pub fn starting_groups(clusters: [Group], min_size: Int) -> List<Group> {
+  var ranked = clusters.filter(cluster => cluster.count >= min_size)
+  ranked.sort_with((a, b) => outranks(a, b))
+  if ranked.size <= 500 { return ranked }
+
+  total = ranked.sum(cluster => cluster.count)
+  chosen = List.filled_by(500, i => total * i / 500)
+  var started = List<Group>(), first: i128 = 0
+  for cluster in ranked {
+    if chosen.any(basket => first <= basket < first + cluster.count) {
+      var group = copy cluster
+      for _ in 1..Int(total / (500 * cluster.count)) { group = group.plus(cluster) }
+      started.push(group)
+    }
+
+    first += cluster.count
+  }
+
+  started
+}
+
 // The groups as merging leaves them.
 pub fn groups(clusters: [Group], count: Int, min_size: Int) -> List<Group> {
-  var ranked = copy clusters
-  ranked.sort_with((a, b) => outranks(a, b))
-  var left = ranked.filter(cluster => cluster.count >= min_size)
-  left.truncate(500)
+  var left = starting_groups(clusters, min_size)
   while left.size > count {
     var best = (0, 1)
     for first in 0..left.size {
