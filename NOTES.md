@@ -6,6 +6,10 @@
   within its size. For now it's refused with exit 1, and the message gives the least size that would
   do. Should there be an option that widens the clusters until they fit, or that packs them into
   fewer leaves? Either would change which clusters later baskets join.
+- **Should `segments` guard its sample against a regular pattern?** It takes evenly spaced baskets
+  in rank order, as the ticket says, so it can miss a large kind whose clusters alternate with
+  another's. For i from 0 to 1,999, absorb `i,0` if i is even and `i,100000` if it's odd, at 1M.
+  Every fourth basket starts a group, so the odd half gets none, and `--count 2` mixes the two kinds.
 
 ## Rules that must always hold
 1. The clusters' counts, sums and sums of squares add up to exactly those of the baskets accepted.
@@ -21,7 +25,8 @@
 7. However long a line of baskets is, `absorb` and `label` hold no more than a few megabytes for it.
    `label`'s memory doesn't grow with its input.
 8. The segments, with segment 0, hold each of the store's baskets exactly once. Their sizes, sums
-   and squares add up to the store's, even in the middle of a rebuild.
+   and squares add up to the store's, even in the middle of a rebuild. They hold none of the copies
+   that groups are merged with.
 9. A basket's label is its nearest segment, or 0 just when that's farther than `--within`.
 10. Neither `segments` nor `label` changes a store, and `segments` holds up a save only while it
     reads.

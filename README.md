@@ -49,10 +49,17 @@ those in a file. Then label any baskets with them, while the store moves on:
 - **`status STORE`** checks every page in use, and prints the counts, the width limit and how much
   of the input has been read.
 - **`segments STORE --count K`** prints up to K segments, the largest first, as
-  `number,size,width,center…`. K is 1 to 500. The 500 largest clusters each start a group, and the
+  `number,size,width,center…`. K is 1 to 500. Up to 500 clusters each start a group, and the
   cheapest two groups are merged until at most K are left. For sizes m and n, the cost is m·n/(m+n)
   times the squared distance between the centers. Then every cluster goes whole to the nearest
   group, and what a group receives is a segment. It works while `absorb` is running.
+  - If more than 500 clusters could start a group, a sample of them does. Their N baskets are
+    numbered from 0, largest cluster first and then lowest center, and a cluster starts a group if
+    it holds basket ⌊i·N/500⌋ for some i from 0 to 499. While groups are merged, one of n baskets
+    counts as ⌊N/(500·n)⌋ copies of itself, or at least one. The segments hold no copies.
+  - So a kind with under a five-hundredth of the baskets may get no group, and there may be fewer
+    than K segments. A larger kind can be missed too, if its clusters alternate with another's in
+    that order.
   - Two options keep rare bulk orders from taking over. With `--min-size M`, a cluster needs M
     baskets to start a group. With `--within D`, one that's farther than D from every group goes to
     segment 0, which is printed last. They all go there if none starts a group.
@@ -164,7 +171,8 @@ save it. If any of that fails, the store is reported as damaged, and its last sa
   to leave the same trees at the old size or the new, or at the old after an error.
 - Batches: that a repeated command counts nothing twice, and that a stopped one holds up the next.
 - Which clusters start a group, and how segments are ranked and numbered. The segments are compared
-  with a plain model in fractions, on small sets of clusters with many ties.
+  with a plain model in fractions, on small sets of clusters with many ties. So are the starting
+  groups and their copies, on sets of more than 500.
 - Rounding and printing a segment's width, reading a file of segments, and printing labels with
   their line numbers. `label`'s rules for lines are compared with `absorb`'s.
 - That `segments` lets go of the store before it prints.

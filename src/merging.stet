@@ -1,7 +1,8 @@
-// Finds the groups that segments form around, by merging the largest clusters until few are left.
+// Finds the groups that segments form around, by merging a sample of the clusters until few are
+// left.
 import big { Integer, power }
 import ./nearness { gap }
-import ./summary { Part, Summary }
+import ./summary { Count, Part, Summary }
 
 // The most clusters that start a group.
 pub const max_groups = 500
@@ -15,11 +16,32 @@ pub fn rank(group: Summary) -> (Int, List<i128>) {
   (-group.count, group.columns.map(column => column.sum))
 }
 
-// The first of the clusters by rank, of those that are large enough.
+// The clusters that are large enough, by rank. If there are too many, it's a sample of them, in
+// which a small one is copied to stand for those that were passed over.
 pub fn starting_groups(clusters: [Summary], min_size: MinSize) -> List<Summary> {
   var large = List.filled_by(clusters.size, at => at).filter(at => clusters[at].count >= min_size)
   large.sort_by(at => rank(clusters[at]))
-  large.first_items(max_groups).map(at => clusters[at])
+  if large.size <= max_groups { return large.map(at => clusters[at]) }
+
+  sizes = large.map(at => clusters[at].count)
+  baskets = sizes.sum(size => Int(size))
+  sample(sizes, baskets).map(at => {
+    clusters[large[at]].times(max(baskets / (max_groups * sizes[at]), 1))
+  })
+}
+
+// The positions of the clusters that hold one of `max_groups` evenly spaced baskets, when the
+// baskets are numbered from 0, a cluster at a time.
+fn sample(sizes: [Count], baskets: Count) -> List<Size> {
+  var chosen = List<Size>(), first = 0
+  for at, size in sizes {
+    // Of the evenly spaced baskets, this is the first that isn't in an earlier cluster.
+    step = (first * max_groups).ceil_div(baskets)
+    if step * baskets / max_groups < first + size { chosen.push(at) }
+    first += size
+  }
+
+  chosen
 }
 
 // Whether merging the groups at `first` and `second` costs no more than any other pair, and less

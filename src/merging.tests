@@ -15,9 +15,32 @@ test "groups start with the largest cluster, and then the lowest center, column 
   expect starting_groups(ranked, 4).is_empty()
 }
 
-test "only the first 500 clusters start a group" {
-  clusters = List.filled_by(502, at => copies(1 + at / 501, [at]))
-  expect starting_groups(clusters, 1) == [clusters[501]] + clusters[..499]
+test "500 clusters that are large enough all start a group, and none is copied" {
+  ranked = [copies(100_000, [0])] + List.filled_by(499, at => copies(2, [at]))
+  expect starting_groups([copies(1, [0])] + ranked.reversed(), 2) == ranked
+}
+
+test "of more than 500, those that hold an evenly spaced basket do" {
+  singles = List.filled_by(501, at => copies(1, [at]))
+  expect starting_groups(singles, 1) == singles[..500]
+
+  // Of 1,500 baskets, every third is chosen. The first 300 of those are all in one cluster.
+  clusters = [copies(900, [-1])] + List.filled_by(600, at => copies(1, [at]))
+  expect starting_groups(clusters, 1)
+    == [clusters[0]] + List.filled_by(200, i => copies(3, [3 * i]))
+}
+
+test "there may be fewer groups than were asked for" {
+  expect merged([(1_000_000, -1)] + List.filled_by(500, at => (1, at)), 3)
+    == [(1_000_000, -1_000_000)]
+}
+
+test "the copies in the fullest store can all be merged" {
+  (size, lowest) = (1 << 36, -2147483648)
+  large = List.filled(each(0, 1, 200), (16 * size, lowest))
+  small = List.filled(4096 - 16 * large.size, (size, lowest))
+  [(count, sum)] = merged(large + small, 1) else panic("one was asked for")
+  expect 1 << 47 < count <= 1 << 48 and sum == i128(count) * lowest
 }
 
 // Up to five kinds of basket, which are a million apart. Each is a run of clusters of one size, and

@@ -99,6 +99,14 @@ pub fn Summary.add(edit self, other: Summary) {
   }
 }
 
+// That many copies of the group, taken together.
+pub fn Summary.times(self, copies: Count) -> Summary {
+  Summary(@count * copies, @columns.map(column => Column {
+    sum: column.sum * copies,
+    squares: column.squares * copies,
+  }))
+}
+
 pub fn Summary.has_same_totals(self, other: Summary) -> Bool {
   @count == other.count and @columns == other.columns
 }

@@ -1,9 +1,10 @@
 #!/bin/sh
-# Boils down a full 64M store, whose million clusters are almost as far from one group as another.
+# Boils down a full 64M store. With a --min-size of 5, its million clusters are almost as far from
+# one group as another. With 1, the groups are a sample of them all.
 set -eu
 
 awk 'BEGIN {
-  for (i = 0; i < 1000; i++) print i % 500
+  for (i = 0; i < 2500; i++) print i % 500
   srand(1)
   for (i = 0; i < 1000000; i++) printf "%d\n", 2000000000 + int(rand() * 140000) * 1000 + i % 1000
 }' > baskets.csv
@@ -12,12 +13,14 @@ awk 'BEGIN {
 [ "$("$PROGRAM" show store | wc -l)" -gt 900000 ]
 before=$(cksum < store)
 
-timeout 120 "$PROGRAM" segments store --count 500 --sums > sums
 totals=$(awk '{ sum += $1 } END { printf "%d %.0f", NR, sum }' baskets.csv)
-[ "$(awk -F, '{ n += $2; sum += $3 } END { printf "%d %.0f", n, sum }' sums)" = "$totals" ]
+for least in 1 5; do
+  timeout 120 "$PROGRAM" segments store --count 500 --min-size $least --sums > sums
+  [ "$(awk -F, '{ n += $2; sum += $3 } END { printf "%d %.0f", n, sum }' sums)" = "$totals" ]
+done
 
 "$PROGRAM" segments store --count 1 --min-size 2 --within 0 > none.csv
-[ "$(cut -d, -f1,2 none.csv)" = 0,1001000 ]
+[ "$(cut -d, -f1,2 none.csv)" = 0,1002500 ]
 [ "$(cksum < store)" = "$before" ]
 
 # Segments that nobody is reading don't hold up a writer.
