@@ -139,6 +139,10 @@ The rules:
 - **Segments add up.** With segment 0, their sizes, sums and squares are exactly those of the
   clusters that were read, and there are at most K others. That all of a store's clusters are read,
   even in the middle of a rebuild, is only tested.
+- **The sample.** Given the clusters' sizes in order, it has just those that hold one of the 500
+  evenly spaced baskets, once each and in that order. Any unbroken run of clusters with a
+  five-hundredth of the baskets has one in it. When a sample is taken, the order that it's given and
+  the number of copies are only tested.
 - **Merging.** Each merge is of the pair of groups that's exactly the cheapest at the time, with a
   tie going to the earliest first member and then the earliest second. Merging stops at K groups.
 - **A cluster's group.** The group that's chosen for a cluster is the first of the nearest. Segment
@@ -170,9 +174,9 @@ save it. If any of that fails, the store is reported as damaged, and its last sa
   `absorb` then goes by the new size. A simulated resize is stopped at each of its writes, and has
   to leave the same trees at the old size or the new, or at the old after an error.
 - Batches: that a repeated command counts nothing twice, and that a stopped one holds up the next.
-- Which clusters start a group, and how segments are ranked and numbered. The segments are compared
-  with a plain model in fractions, on small sets of clusters with many ties. So are the starting
-  groups and their copies, on sets of more than 500.
+- Which clusters are large enough to start a group, and how segments are ranked and numbered. The
+  segments are compared with a plain model in fractions, on small sets of clusters with many ties.
+  So are the starting groups and their copies, on sets of more than 500.
 - Rounding and printing a segment's width, reading a file of segments, and printing labels with
   their line numbers. `label`'s rules for lines are compared with `absorb`'s.
 - That `segments` lets go of the store before it prints.

@@ -61,7 +61,9 @@ test "a kind with a five-hundredth of the baskets gets a group, whatever its clu
   clusters = kinds.flat_map(kind => kind)
   groups = starting_groups(clusters, 1)
   total = clusters.sum(cluster => Int(cluster.count))
-  expect groups.size <= 500
+
+  // With their copies, they never have more baskets than the store, so merging can count them.
+  expect groups.size <= 500 and groups.sum(group => Int(group.count)) <= total
   for number, kind in kinds {
     if 500 * kind.sum(cluster => Int(cluster.count)) >= total {
       expect groups.any(group => group.columns[0].sum / group.count / 1_000_000 == number)
