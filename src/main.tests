@@ -212,6 +212,22 @@ test "an invalid line stops the run, which resumes once it's mended or skipped" 
   })
 }
 
+fn bad_amount(line: Int, column: Int) -> Text {
+  "line {line}: column {column} isn't a whole number from -2147483648 to 2147483647"
+}
+
+test "a row that begins with a spreadsheet's error stops the run, or is skipped" with scenarios {
+  with_store(() => {
+    write_file("in", "1,2\n#N/A,3\n#DIV/0!,4\n5,6\n")
+    expect run_command("absorb s in") == refusal(bad_amount(2, 1))
+    expect sums() == "1,1,2,1,4\n"
+    expect run_command("absorb s in --skip-invalid") == CommandResult {
+      stdout: "absorbed 1 basket, 2 in all\n",
+      stderr: "clusters: skipped {bad_amount(2, 1)}\nclusters: skipped {bad_amount(3, 1)}\n",
+    }
+  })
+}
+
 test "a line's number counts comments, blank lines and skipped lines" with scenarios {
   with_store(() => {
     expect run_command("absorb s --skip-invalid", input: "# a\n\nx\n").exit_code == 0
@@ -609,6 +625,14 @@ test "each basket's label is printed after its line's number" with scenarios {
 
     expect run_command("label segments.csv -", input: input)
       == CommandResult { ..refusal(problem), stdout: "2,1\n3,2\n5,3\n6,3\n" }
+  })
+}
+
+test "label stops at a spreadsheet's error, and not at a comment about one" with scenarios {
+  with_segments(() => {
+    input = "#milk,beer\n8,0\n# #N/A,1\n#N/A rows were removed\n2,0\n #DIV/0! ,4\r\n3,0\n"
+    expect run_command("label segments.csv", input: input)
+      == CommandResult { ..refusal(bad_amount(6, 1)), stdout: "2,1\n5,2\n" }
   })
 }
 
