@@ -716,6 +716,56 @@ test "label reads its input as absorb does" (pieces: List<Piece>, skips_invalid:
   with_segments(() => expect_read_as_by_absorb(input, skips_invalid))
 }
 
+table FirstCell | text: Str                | is_error: Bool {
+  not_available | "#N/A"                   | true
+  division      | "#DIV/0!"                | true
+  value         | "#VALUE!"                | true
+  reference     | "#REF!"                  | true
+  unknown_name  | "#NAME?"                 | true
+  number        | "#NUM!"                  | true
+  null          | "#NULL!"                 | true
+  hash          | "#"                      | false
+  heading       | "#milk"                  | false
+  lower_case    | "#n/a"                   | false
+  cut_short     | "#REF"                   | false
+  other_error   | "#SPILL!"                | false
+  commented_out | "# #N/A"                 | false
+  sentence      | "#N/A rows were removed" | false
+}
+
+data Row { has_mark: Bool, before: u8, first: FirstCell, after: u8, rest: u8, has_crlf: Bool }
+
+fn Row.line(self) -> Text {
+  spaces = ["", " ", "  ", "\t"]
+  cell = "{spaces[@before % 4]}{@first.text}{spaces[@after % 4]}"
+  rest = ["", ",", ",3", ",#N/A", ",3,4"][@rest % 5]
+  "{if @has_mark { "\u{feff}" } else { "" }}{cell}{rest}{if @has_crlf { "\r\n" } else { "\n" }}"
+}
+
+test "of the lines that begin with #, just the rows of errors are reported" (drawn: List<Row>)
+    with scenarios {
+  rows = drawn + FirstCell.all.map(first => Row {
+    has_mark: false,
+    before: 0,
+    first,
+    after: 0,
+    rest: 2,
+    has_crlf: false,
+  })
+
+  var reports = ""
+  for at, row in rows {
+    if row.first.is_error { reports.add("clusters: skipped {bad_amount(at + 1, 1)}\n") }
+  }
+
+  with_segments(() => {
+    write_file("in", rows.map(row => row.line()).join(""))
+    expect run_command("label segments.csv in --skip-invalid") == CommandResult { stderr: reports }
+    expect run_command("absorb s in --skip-invalid")
+      == CommandResult { stdout: "absorbed 0 baskets, 0 in all\n", stderr: reports }
+  })
+}
+
 test "label treats long lines as absorb does" with scenarios {
   set_time_limit(120s)
   with_segments(() => {
