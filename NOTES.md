@@ -32,6 +32,7 @@
     reads.
 11. Resizing changes no cluster. It only changes the store's size, and how many leaves it may have.
 12. After a kill or a power cut during `resize`, the store opens with the old size or the new one.
+13. A row that begins with one of the seven spreadsheet errors is never dropped without a report.
 
 ## Other rules
 - A basket is a row of whole numbers, one for each product category, such as items or cents. The
@@ -69,8 +70,10 @@
   again.
 - A line that's too long stops the run as soon as it passes the limit. With `--skip-invalid`, it's
   reported once its newline comes, and counts as one line. If the input ends first, it's held back
-  with exit 1 for having no newline, even if it's blank so far. Lines that a store has already read
-  aren't held to the limit when it resumes.
+  with exit 1 for having no newline, even if it's blank so far.
+- A spreadsheet's error has to be in capitals. Tabs around it count as spaces, as around an amount.
+- Lines that a store has already read aren't judged again when it resumes, even if they're too long
+  or begin with a spreadsheet's error.
 - Only one `absorb` or `resize` runs on a store at a time, and another is refused, with the same
   message whichever is running. `show`, `status` and `segments` see the latest save, even one from
   the middle of a rebuild, and the next save or resize waits while they read. Any that start during

@@ -44,6 +44,8 @@ those in a file. Then label any baskets with them, while the store moves on:
   begin with `#` are ignored. Any line may have up to 1,048,576 bytes before its newline, counting a
   carriage return. An invalid line, such as a heading or one that's too long, stops the run unless
   you pass `--skip-invalid`.
+  - A spreadsheet's error isn't a comment. A line is invalid if its whole first cell, apart from
+    spaces around it, is `#N/A`, `#DIV/0!`, `#VALUE!`, `#REF!`, `#NAME?`, `#NUM!` or `#NULL!`.
 - **`show STORE`** prints each cluster's size and center, the largest first. With `--sums`, it prints
   the size, the exact sums and then the sums of squares. It works while `absorb` is running.
 - **`status STORE`** checks every page in use, and prints the counts, the width limit and how much
@@ -160,7 +162,8 @@ save it. If any of that fails, the store is reported as damaged, and its last sa
 
 ## What's only tested
 - Reading baskets, printing clusters, and writing pages and headers and reading them back.
-- Which lines are too long, and refusing, skipping and resuming past them.
+- Which lines are too long or begin with a spreadsheet's error, and refusing, skipping and resuming
+  past them.
 - That the floats are close enough, on exact ties at every size. Each basket and each step of a
   rebuild is also compared with an exact model, in up to five columns.
 - That there's room for each step once the tree has been read back from its pages, and that a page

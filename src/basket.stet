@@ -24,7 +24,7 @@ pub fn parse(line: [u8], columns: Size) -> List<Amount>? {
   claim if succeeds and result is some(amounts) { amounts.size == columns }
 
   text = (line.strip_prefix(byte_order_mark) else line).trim()
-  if text.is_empty() or text[0] == '#' { return none }
+  if text.is_empty() or is_comment(text) { return none }
 
   var amounts = List<Amount>()
   amounts.reserve(columns)
@@ -34,6 +34,17 @@ pub fn parse(line: [u8], columns: Size) -> List<Amount>? {
 
   if amounts.size != columns { fail Problem.wrong_columns(amounts.size, columns) }
   amounts
+}
+
+// What a spreadsheet exports in place of an amount that it couldn't work out.
+const spreadsheet_errors: List<Text> = [
+  "#N/A", "#DIV/0!", "#VALUE!", "#REF!", "#NAME?", "#NUM!", "#NULL!",
+]
+
+fn is_comment(text: [u8]) -> Bool {
+  if not text.starts_with("#") { return false }
+  first_cell = text.cut(',').0.trim()
+  not spreadsheet_errors.any(error => first_cell == error.bytes)
 }
 
 fn parse_amount(field: [u8]) -> Amount? { i32.of(try field.trim().to_int()) }

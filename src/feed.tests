@@ -21,3 +21,15 @@ test "a run resumes past a line that was accepted before lines had a limit" {
   absorb(edit older, edit input, Options { batch: 1 })
   expect older.baskets == 2 and older.progress.lines == 2
 }
+
+test "a run resumes past a spreadsheet's error that was once taken for a comment" {
+  earlier = "#N/A,3\n1,1\n"
+  store.create("store", tiny_layout(20), 0)
+  var older = store.open_to_write("store")
+  older.absorb([1, 1], Progress { lines: 2, bytes: earlier.size, checksum: crc.crc64(0, earlier) })
+
+  io.save("in", earlier + "1,2\n#N/A,3\n")
+  var input = io.reader("in")
+  expect absorb(edit older, edit input, Options { batch: 1 }) fails :invalid_line(4, :bad_amount(1))
+  expect older.baskets == 2 and older.progress.lines == 3
+}
