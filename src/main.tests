@@ -138,6 +138,14 @@ test "an input that's given again is only read where it has grown" with scenario
   })
 }
 
+const other_input = "this isn't the input of batch 1. For a new input, pass a higher --batch"
+
+// What a refusal adds once some of the batch has been read.
+fn warning(lines: Str) -> Text {
+  ". The baskets in the {lines} read so far are already in the store, "
+    + "and will be counted twice if given again in another batch"
+}
+
 test "another input needs a higher batch number" with scenarios {
   with_store(() => {
     expect run_command("absorb s", input: "1,1\n").exit_code == 0
@@ -339,6 +347,17 @@ test "an unfinished batch isn't dropped by accident" with scenarios {
       == refusal("batch 1 is unfinished. Resume it, or pass --abandon")
     expect run_command("absorb s --batch 2 --abandon", input: "2,2\n").exit_code == 0
     expect sums() == "1,2,2,4,4\n"
+  })
+}
+
+test "when a mended input no longer matches, both refusals warn of counting twice" with scenarios {
+  with_store(() => {
+    expect run_command("absorb s", input: "1,2\n3,4\nx\n5,6\n") == refusal(bad_amount(3, 1))
+    mended = "1,2\r\n3,4\r\n5,6\r\n"
+    expect run_command("absorb s", input: mended) == refusal(other_input + warning("2 lines"))
+    expect run_command("absorb s --batch 2", input: mended)
+      == refusal("batch 1 is unfinished. Resume it, or pass --abandon" + warning("2 lines"))
+    expect sums() == "2,4,6,10,20\n"
   })
 }
 
