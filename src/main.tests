@@ -361,6 +361,31 @@ test "when a mended input no longer matches, both refusals warn of counting twic
   })
 }
 
+data Attempt { day: Day, abandons: Bool, lines: u8, has_crlf: Bool, ending: u8 }
+
+test "whatever went before, advice to begin a new batch says what's already in" (
+  attempts: List<Attempt>,
+) with scenarios {
+  with_store(() => {
+    for attempt in attempts.first_items(8) {
+      line = if attempt.has_crlf { "1,1\r\n" } else { "1,1\n" }
+      ending = ["", "x\n", "1,", "# a\n\nx\n"][attempt.ending % 4]
+      result = run_command(
+        "absorb s {attempt.day.option} {if attempt.abandons { "--abandon" } else { "" }}",
+        input: line.repeat([0, 1, 2, 1000][attempt.lines % 4]) + ending,
+      )
+
+      if not result.stderr.contains("--") { continue }
+      lines = lines_read() else panic("the store has a status")
+      expect result.exit_code == 1 and result.stderr.contains("twice") == (lines > 0)
+      expect lines == 0
+        or result.stderr.ends_with(
+          warning(if lines == 1 { "1 line" } else { "{lines} lines" }) + "\n"
+        )
+    }
+  })
+}
+
 test "a batch that's killed in its first second is unfinished" with scenarios {
   with_store(() => {
     process = start_command("absorb s --batch 2")
