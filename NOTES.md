@@ -66,6 +66,8 @@
   an input can't be given again, a kill or Ctrl-C loses what wasn't saved.
 - A batch is unfinished from when a run has checked what was read of it before, until a run reaches
   the end of its input. So Ctrl-C leaves it unfinished.
+- The lines that a refusal says were read are those that `status` counts, with comments, blank lines
+  and skipped ones. If there are none, it has no warning.
 - When a run stops at a bad line, all the lines before it are saved. A skipped line is never read
   again.
 - A line that's too long stops the run as soon as it passes the limit. With `--skip-invalid`, it's

@@ -84,6 +84,10 @@ that the input still begins with those bytes, and goes on from there. That also 
 were appended. For a new input, pass a higher `--batch` number, such as the date. That's refused
 while the last batch is unfinished, unless you add `--abandon`. With no `--batch`, the number is 1.
 
+A new batch doesn't take out the baskets of the last, even an abandoned one. Any that you give again
+are counted twice. So both refusals say how many lines have been read: leave those out of the new
+batch.
+
 **Speed.** A save never overwrites the last one, so `create --spare PERCENT` keeps a share of the
 file free, 25 by default. With less, the file holds more clusters but is synced more often. At 50
 it's only synced about once a second, unless the cache of 64 MiB of pages fills. On one machine, a
@@ -176,7 +180,8 @@ save it. If any of that fails, the store is reported as damaged, and its last sa
 - That `resize` is refused just when the trees don't fit, the least size that it gives, and that
   `absorb` then goes by the new size. A simulated resize is stopped at each of its writes, and has
   to leave the same trees at the old size or the new, or at the old after an error.
-- Batches: that a repeated command counts nothing twice, and that a stopped one holds up the next.
+- Batches: that a repeated command counts nothing twice, that a stopped one holds up the next, and
+  that the refusals warn of counting twice.
 - Which clusters are large enough to start a group, and how segments are ranked and numbered. The
   segments are compared with a plain model in fractions, on small sets of clusters with many ties.
   So are the starting groups and their copies, on sets of more than 500.

@@ -17,8 +17,8 @@ pub data Options { batch: Size, abandons: Bool = false, skips_invalid: Bool = fa
 // Why the input can't be read to its end. All the lines before the trouble are saved.
 pub type Stop =
   | old_batch(current: Size)
-  | unfinished_batch(current: Size)
-  | different_input(batch: Size)
+  | unfinished_batch(Progress)
+  | different_input(Progress)
   | invalid_line(number: Size, basket.Problem)
   | unended_line(number: Size)
   | unreadable(io.Error)
@@ -27,9 +27,9 @@ pub Stop is Shown {
   fn text(self) -> LogLine {
     match self {
       :old_batch(current) => "the store has moved on to batch {current}"
-      :unfinished_batch(current) => "batch {current} is unfinished. Resume it, or pass --abandon"
-      :different_input(batch) =>
-        "this isn't the input of batch {batch}. For a new input, pass a higher --batch"
+      :unfinished_batch(so_far) =>
+        "batch {so_far.batch} is unfinished. Resume it, or pass --abandon{warning(so_far)}"
+      :different_input(so_far) => "this isn't the input of batch {so_far.batch}. For a new input, pass a higher --batch{warning(so_far)}"
       :invalid_line(number, problem) => "line {number}: {problem}"
       :unended_line(number) =>
         "line {number} has no newline, so it may be cut short. End it, and run this again"
@@ -38,14 +38,19 @@ pub Stop is Shown {
   }
 }
 
+// This follows any advice to begin a new batch, which would read its input from the start.
+fn warning(so_far: Progress) -> LogLine {
+  if so_far.lines == 0 { return "" }
+  noun: LogLine = if so_far.lines == 1 { "line" } else { "lines" }
+  ". The baskets in the {so_far.lines} {noun} read so far are already in the store, and will be counted twice if given again in another batch"
+}
+
 // Where to begin reading, given where the store has got to.
 fn starting_point(progress: Progress, options: Options) -> Progress {
   batch = options.batch
   if batch == progress.batch { return progress }
   if batch < progress.batch { fail Stop.old_batch(progress.batch) }
-  if not progress.is_finished and not options.abandons {
-    fail Stop.unfinished_batch(progress.batch)
-  }
+  if not progress.is_finished and not options.abandons { fail Stop.unfinished_batch(progress) }
 
   Progress { batch }
 }
@@ -83,7 +88,7 @@ fn skip_what_was_read(edit input: io.Reader, progress: Progress) {
     left -= size
   }
 
-  if left > 0 or checksum != progress.checksum { fail Stop.different_input(progress.batch) }
+  if left > 0 or checksum != progress.checksum { fail Stop.different_input(progress) }
 }
 
 fn absorb_lines(edit store: Store, edit input: io.Reader, options: Options) {

@@ -141,16 +141,22 @@ test "an input that's given again is only read where it has grown" with scenario
 const other_input = "this isn't the input of batch 1. For a new input, pass a higher --batch"
 
 // What a refusal adds once some of the batch has been read.
-fn warning(lines: Str) -> Text {
-  ". The baskets in the {lines} read so far are already in the store, "
+fn warning(lines: Int) -> Text {
+  if lines == 0 { return "" }
+  count = if lines == 1 { "1 line" } else { "{lines} lines" }
+  ". The baskets in the {count} read so far are already in the store, "
     + "and will be counted twice if given again in another batch"
+}
+
+fn unfinished(batch: Int, lines: Int) -> CommandResult {
+  refusal("batch {batch} is unfinished. Resume it, or pass --abandon" + warning(lines))
 }
 
 test "another input needs a higher batch number" with scenarios {
   with_store(() => {
     expect run_command("absorb s", input: "1,1\n").exit_code == 0
     expect run_command("absorb s", input: each("1,2\n1,1\n", "1,1", ""))
-      == refusal("this isn't the input of batch 1. For a new input, pass a higher --batch")
+      == refusal(other_input + warning(1))
 
     for _ in 0..2 {
       expect run_command("absorb s --batch 5", input: "1,1\n").exit_code == 0
@@ -341,10 +347,10 @@ test "a line that's too long is held back if the input ends, or the run is kille
 
 test "an unfinished batch isn't dropped by accident" with scenarios {
   with_store(() => {
-    expect run_command("absorb s", input: each("x\n", "1,1", "# a\nx\n")).exit_code == 1
+    (input, lines) = each(("x\n", 0), ("1,1", 0), ("# a\nx\n", 1))
+    expect run_command("absorb s", input: input).exit_code == 1
     expect run_command("status s").stdout.contains("batch: 1, unfinished\n")
-    expect run_command("absorb s --batch 2", input: "2,2\n")
-      == refusal("batch 1 is unfinished. Resume it, or pass --abandon")
+    expect run_command("absorb s --batch 2", input: "2,2\n") == unfinished(1, lines)
     expect run_command("absorb s --batch 2 --abandon", input: "2,2\n").exit_code == 0
     expect sums() == "1,2,2,4,4\n"
   })
@@ -354,9 +360,8 @@ test "when a mended input no longer matches, both refusals warn of counting twic
   with_store(() => {
     expect run_command("absorb s", input: "1,2\n3,4\nx\n5,6\n") == refusal(bad_amount(3, 1))
     mended = "1,2\r\n3,4\r\n5,6\r\n"
-    expect run_command("absorb s", input: mended) == refusal(other_input + warning("2 lines"))
-    expect run_command("absorb s --batch 2", input: mended)
-      == refusal("batch 1 is unfinished. Resume it, or pass --abandon" + warning("2 lines"))
+    expect run_command("absorb s", input: mended) == refusal(other_input + warning(2))
+    expect run_command("absorb s --batch 2", input: mended) == unfinished(1, 2)
     expect sums() == "2,4,6,10,20\n"
   })
 }
@@ -378,10 +383,7 @@ test "whatever went before, advice to begin a new batch says what's already in" 
       if not result.stderr.contains("--") { continue }
       lines = lines_read() else panic("the store has a status")
       expect result.exit_code == 1 and result.stderr.contains("twice") == (lines > 0)
-      expect lines == 0
-        or result.stderr.ends_with(
-          warning(if lines == 1 { "1 line" } else { "{lines} lines" }) + "\n"
-        )
+      expect result.stderr.ends_with("{warning(lines)}\n")
     }
   })
 }
@@ -392,8 +394,7 @@ test "a batch that's killed in its first second is unfinished" with scenarios {
     process.type_text("1,1\n")
     _ = tasks.sleep(900ms)
     process.signal(:kill)
-    expect run_command("absorb s --batch 3", input: "2,2\n")
-      == refusal("batch 2 is unfinished. Resume it, or pass --abandon")
+    expect run_command("absorb s --batch 3", input: "2,2\n") == unfinished(2, 0)
   })
 }
 
@@ -418,8 +419,8 @@ test "however a run is stopped short, no later batch begins until it's resumed" 
     _ = tasks.sleep(500ms + 5ms * wait)
     if is_power_cut { power_loss() } else { process.signal(:kill) }
 
-    expect run_command("absorb s --batch 3")
-      == refusal("batch {begun.batch} is unfinished. Resume it, or pass --abandon")
+    saved = lines_read() else panic("the store has a status")
+    expect run_command("absorb s --batch 3") == unfinished(begun.batch, saved)
     expect run_command(command, input: input).exit_code == 0
     expect run_command("absorb s --batch 3").exit_code == 0
   })
