@@ -77,6 +77,16 @@ test "the clusters are printed, the largest first" with scenarios {
   })
 }
 
+test "clusters of one size are printed by their centers, with or without --sums" with scenarios {
+  with_tool(() => {
+    expect run_command("create s --columns 1 --size 1M") == CommandResult {}
+    input = each("2\n2\n5\n5\n10\n10\n", "#cents\n10\n10\n5\n5\n2\n2\n")
+    expect run_command("absorb s", input: input).exit_code == 0
+    expect run_command("show s") == printed("2,2.000\n2,5.000\n2,10.000\n")
+    expect sums() == "2,4,8\n2,10,50\n2,20,200\n"
+  })
+}
+
 test "a basket joins a big cluster from as far as the limit, and no farther" with scenarios {
   with_tool(() => {
     expect run_command("create s --columns 2 --size 1M --width 5") == CommandResult {}
