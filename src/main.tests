@@ -1,9 +1,11 @@
 // These tests run the real main on a simulated machine.
+import random
 import tasks
 import server/scenarios {
   CommandResult, check_all_or_nothing, check_concurrent, power_loss, read_file_bytes, remove_file,
   run_command, start_command, write_file,
 }
+import ./helpers { scattered }
 
 fn with_tool(scene: fn()) { scenarios.run(main, autostart: false, scene) }
 
@@ -85,6 +87,38 @@ test "clusters of one size are printed by their centers, with or without --sums"
     expect run_command("show s") == printed("2,2.000\n2,5.000\n2,10.000\n")
     expect sums() == "2,4,8\n2,10,50\n2,20,200\n"
   })
+}
+
+// Enough baskets to fill a few leaves, on a grid that's small enough for many clusters to tie.
+test "each line of show is about the same cluster as with --sums, and they're in rank order" (
+  seed: u64,
+) with scenarios {
+  var rng = random.new(seed)
+  (width, reach) = ([0, 2, 5][rng.below(3)], [3, 12, 200][rng.below(3)])
+  baskets = scattered(1 + rng.below(200), reach, u8(rng.below(256)))
+  with_tool(() => {
+    expect run_command("create s --columns 2 --size 1M --width {width}") == CommandResult {}
+    write_file("in", baskets.map(basket => "{basket[0]},{basket[1]}\n").join(""))
+    expect run_command("absorb s in").exit_code == 0
+
+    (centers, totals) = (numbers(run_command("show s").stdout), numbers(sums()))
+    expect centers.size == totals.size
+    for at, total in totals {
+      expect centers[at][0] == total[0]
+      for column in 1..=2 {
+        expect (centers[at][column] - total[column] / total[0]).abs() < 0.00051
+      }
+    }
+
+    expect totals
+      .map(row => [-row[0], row[1] / row[0], row[2] / row[0], row[3], row[4]])
+      .is_sorted()
+  })
+}
+
+fn numbers(output: Str) -> List<List<F64>> {
+  output.lines()
+    .map(line => line.split(',').map(cell => cell.to_float() else panic("it's a number")))
 }
 
 test "a basket joins a big cluster from as far as the limit, and no farther" with scenarios {
