@@ -33,6 +33,7 @@
 11. Resizing changes no cluster. It only changes the store's size, and how many leaves it may have.
 12. After a kill or a power cut during `resize`, the store opens with the old size or the new one.
 13. A row that begins with one of the seven spreadsheet errors is never dropped without a report.
+14. Each line of `show` is about the same cluster as that line of `show --sums`.
 
 ## Other rules
 - A basket is a row of whole numbers, one for each product category, such as items or cents. The
@@ -91,11 +92,11 @@
 - The file begins at 8 KiB and grows toward its allowance. K, M, G and T are powers of 1,024.
 - The format holds up to 65,535 columns, 2^48 baskets and 16 TiB. More is refused.
 - Centers and widths are rounded to three places, with a tie going to the even digit.
-- Clusters are ranked by size, largest first, and then by center, lowest first, column by column.
-  Groups start in that order, and a merged group keeps the earlier place, however large it grows.
+- Groups start in the order that `show` ranks their clusters in, whatever their copies. A merged group
+  keeps the earlier place, however large it grows.
 - Of two merges that cost the same, `segments` makes the one with the earlier first group, and then
   the earlier second. A cluster that's as near to two groups goes to the earlier.
-- Segments are ranked as clusters are, and a full tie keeps the order of their groups.
+- Segments are ranked as clusters are.
 - `segments` also counts a store as damaged if it has more baskets in all than the format holds, or
   if a segment's squares are too small for its sums, so that it has no width.
 - In a file of segments, the number and the size are plain digits, and the width and the center have

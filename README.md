@@ -48,6 +48,8 @@ those in a file. Then label any baskets with them, while the store moves on:
     spaces around it, is `#N/A`, `#DIV/0!`, `#VALUE!`, `#REF!`, `#NAME?`, `#NUM!` or `#NULL!`.
 - **`show STORE`** prints each cluster's size and center, the largest first. With `--sums`, it prints
   the size, the exact sums and then the sums of squares. It works while `absorb` is running.
+  - The order is the same either way. Clusters of one size go by their exact centers, and then by
+    their sums of squares, each lowest first and column by column.
 - **`status STORE`** checks every page in use, and prints the counts, the width limit and how much
   of the input has been read.
 - **`segments STORE --count K`** prints up to K segments, the largest first, as
@@ -56,9 +58,9 @@ those in a file. Then label any baskets with them, while the store moves on:
   times the squared distance between the centers. Then every cluster goes whole to the nearest
   group, and what a group receives is a segment. It works while `absorb` is running.
   - If more than 500 clusters could start a group, a sample of them does. Their N baskets are
-    numbered from 0, largest cluster first and then lowest center, and a cluster starts a group if
-    it holds basket ⌊i·N/500⌋ for some i from 0 to 499. While groups are merged, one of n baskets
-    counts as ⌊N/(500·n)⌋ copies of itself, or at least one. The segments hold no copies.
+    numbered from 0, taking the clusters in `show`'s order, and a cluster starts a group if it holds
+    basket ⌊i·N/500⌋ for some i from 0 to 499. While groups are merged, one of n baskets counts as
+    ⌊N/(500·n)⌋ copies of itself, or as one if that's 0. The segments hold no copies.
   - So a kind with under a five-hundredth of the baskets may get no group, and there may be fewer
     than K segments. A larger kind can be missed too, if its clusters alternate with another's in
     that order.
@@ -92,10 +94,10 @@ batch.
 file free, 25 by default. With less, the file holds more clusters but is synced more often. At 50
 it's only synced about once a second, unless the cache of 64 MiB of pages fills. On one machine, a
 million baskets of 8 columns took 0.6 s in a 1M store and 6 s in a 64M one, or 0.4 s and 3 s at 50.
-`show` holds all of its output in memory, to sort it, and `segments` holds all the clusters. On four
-cores, a 64M store of a million clusters took `segments` 190 MB and under a second, or 3 s when the
-clusters were almost as far from each of 500 groups. `resize` reads every page, and took 1.5 s and
-13 MB for a store of 1 GB.
+`show` and `segments` hold all the clusters in memory. On four cores, a 64M store of a million
+clusters took each about 125 MB and under a second. `segments` took 4 s when the clusters were almost
+as far from each of 500 groups. `resize` reads every page, and took 1.5 s and 13 MB for a store of
+1 GB.
 
 ## What's proved
 The proofs are about the clusters in memory, and where and in what order things are written. Three
@@ -166,6 +168,7 @@ save it. If any of that fails, the store is reported as damaged, and its last sa
 
 ## What's only tested
 - Reading baskets, printing clusters, and writing pages and headers and reading them back.
+- How clusters are ranked, and that `show` and `show --sums` line up.
 - Which lines are too long or begin with a spreadsheet's error, and refusing, skipping and resuming
   past them.
 - That the floats are close enough, on exact ties at every size. Each basket and each step of a

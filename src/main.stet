@@ -131,8 +131,8 @@ fn absorb(path: Path, input_path: Path?, options: Absorb) {
 
 // The store is closed before anything is printed, so that a slow reader can't hold up a writer.
 fn show(path: Path, options: Show) {
-  lines = report.clusters(store.open_to_read(path), options.sums)
-  io.with_stdout(add => for line in lines { add(line) })
+  clusters = report.ranked_clusters(store.open_to_read(path))
+  io.with_stdout(add => for cluster in clusters { add(report.cluster_line(cluster, options.sums)) })
 }
 
 fn status(path: Path) {

@@ -10,17 +10,11 @@ pub const max_groups = 500
 pub type GroupCount = Int where 1 <= it <= max_groups
 pub type MinSize = Int where it >= 1
 
-// The largest comes first, and then the lowest center. At one size, sums are in their centers'
-// order.
-pub fn rank(group: Summary) -> (Int, List<i128>) {
-  (-group.count, group.columns.map(column => column.sum))
-}
-
 // The clusters that are large enough, by rank. If there are too many, it's a sample of them, in
 // which a small one is copied to stand for those that were passed over.
 pub fn starting_groups(clusters: [Summary], min_size: MinSize) -> List<Summary> {
   var large = List.filled_by(clusters.size, at => at).filter(at => clusters[at].count >= min_size)
-  large.sort_by(at => rank(clusters[at]))
+  large.sort_with((a, b) => clusters[a].outranks(clusters[b]))
   if large.size <= max_groups { return large.map(at => clusters[at]) }
 
   sizes = large.map(at => clusters[at].count)

@@ -6,18 +6,16 @@ import ./summary { Count, Summary }
 
 type Mean = Decimal(3)
 
-// A line for each cluster, the largest first. It has the size and the center, or with `is_exact`,
-// the size, the sums and the sums of squares.
-pub fn clusters(store: Store, is_exact: Bool) -> List<Text> {
-  var rows = List<(Int, Text)>()
-  store.each_cluster(cluster => {
-    rows.push((-cluster.count, if is_exact { sums_line(cluster) } else { center_line(cluster) }))
-  })
+pub fn ranked_clusters(store: Store) -> List<Summary> {
+  var clusters = List<Summary>()
+  store.each_cluster(cluster => clusters.push(cluster))
+  clusters.sort_with((a, b) => a.outranks(b))
+  clusters
+}
 
-  rows.sort()
-  var lines = List<Text>()
-  for (_, line) in take rows { lines.push(line) }
-  lines
+// The size and the center, or with `is_exact`, the size, the sums and the sums of squares.
+pub fn cluster_line(cluster: Summary, is_exact: Bool) -> Text {
+  if is_exact { sums_line(cluster) } else { "{cluster.count},{center(cluster)}\n" }
 }
 
 // A line for each segment, with segment 0 last. After its number, it has the size, the width and
@@ -34,8 +32,6 @@ fn segment_line(number: Size, segment: Summary, is_exact: Bool) -> Text {
   if is_exact { return "{number},{sums_line(segment)}" }
   "{number},{segment.count},{width},{center(segment)}\n"
 }
-
-fn center_line(cluster: Summary) -> Text { "{cluster.count},{center(cluster)}\n" }
 
 fn center(group: Summary) -> Text {
   group.columns.map(column => "{mean(column.sum, group.count)}").join(",")

@@ -46,7 +46,7 @@ fn outranks(a: Group, b: Group) -> Bool {
     if theirs.is_below(ours) { return false }
   }
 
-  false
+  a.squares < b.squares
 }
 
 // The groups before any is merged.

@@ -1,6 +1,6 @@
 // Boils a store's clusters down to a few segments.
 import parallel
-import ./merging { GroupCount, MinSize, rank }
+import ./merging { GroupCount, MinSize }
 import ./nearness { are_alike, are_close, close_means_alike, is_within_reach }
 import ./node { Entry }
 import ./pager { Damage }
@@ -78,8 +78,7 @@ fn share_out(clusters: [Summary], groups: [Entry], within: Width?) -> Segments {
   Segments { ranked: rank_received(received), rest }
 }
 
-// Drops the groups that received nothing. The sort is stable, so a full tie keeps the groups'
-// order.
+// Drops the groups that received nothing.
 fn rank_received(received: [Summary?]) -> List<Summary> {
   claim result.size <= received.size
   claim every which: Part {
@@ -92,7 +91,7 @@ fn rank_received(received: [Summary?]) -> List<Summary> {
     if segment is some(total) { ranked.push(total) }
   }
 
-  ranked.sort_by(segment => rank(segment))
+  ranked.sort_with((a, b) => a.outranks(b))
   ranked
 }
 

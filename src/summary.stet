@@ -111,6 +111,25 @@ pub fn Summary.has_same_totals(self, other: Summary) -> Bool {
   @count == other.count and @columns == other.columns
 }
 
+// The largest comes first, then the lowest center, and then the lowest sums of squares, each column
+// by column. At one size, sums are in their centers' order.
+pub fn Summary.outranks(self, other: Summary) -> Bool {
+  require other.columns.size == @columns.size
+
+  if @count != other.count { return @count > other.count }
+  for at, column in @columns {
+    if column.sum != other.columns[at].sum { return column.sum < other.columns[at].sum }
+  }
+
+  for at, column in @columns {
+    if column.squares != other.columns[at].squares {
+      return column.squares < other.columns[at].squares
+    }
+  }
+
+  false
+}
+
 // The square of the distance between the two centers.
 pub fn Summary.distance(self, other: Summary) -> F64 {
   require other.center.size == @center.size

@@ -20,6 +20,28 @@ test "a summary has the count, sums and squares of its baskets" {
   expect total.distance(Summary.of_basket([0, 5])) == 25.0
 }
 
+test "groups rank by size, then by center, and only then by their squares" {
+  ranked = [
+    summarize([9, 9], [[9, 9], [9, 9]]),
+    summarize([-10, 7], [[-10, 7]]),
+    summarize([-9, 1], [[9, 1]]),
+    summarize([0, -7], [[0, 11]]),
+    summarize([-1, 2], [[1, 2]]),
+    summarize([-1, 1], [[1, 3]]),
+    summarize([-99, -99], []),
+  ]
+
+  (a, b) = (each(0..ranked.size), each(0..ranked.size))
+  expect ranked[a].outranks(ranked[b]) == (a < b)
+}
+
+test "centers that print alike, and are one float, are still ranked exactly" {
+  var lower = copies(1 << 47, 2_000_000_000), higher = copies(1 << 47, 2_000_000_000)
+  lower.add(copies(1, -1))
+  higher.add(copies(1, 0))
+  expect lower.outranks(higher) and not higher.outranks(lower)
+}
+
 test "two baskets are as wide as the distance between them" {
   (a, b) = (Summary.of_basket([0, 0]), Summary.of_basket([3, 4]))
   expect a.fits_with(b, 5) and not a.fits_with(b, 4.999)
