@@ -32,6 +32,9 @@ claim never uses files except [
 claim before io.Reader.fill(_, size) { size <= 1_048_577 }
 claim never uses Stdin except [io.reader_or_stdin, io.Reader.fill]
 
+// Console can't fail, so output that it lost would end in exit 101, with no reason.
+claim never uses Console except [io.with_stdout, io.write_stdout, cli.read, cli.report]
+
 // Groups similar shopping baskets into clusters, in a file of a fixed size.
 type Command =
   | create(store: cli.File, Create)  // make an empty store

@@ -24,4 +24,12 @@ expect_full absorb store
 [ "$("$PROGRAM" show store)" = 1,7.000 ]
 [ "$(echo 7 | "$PROGRAM" absorb store)" = 'absorbed 0 baskets, 1 in all' ]
 
+"$PROGRAM" segments store --count 1 > segments.csv
+expect_full show store
+expect_full show store --sums
+expect_full status store
+expect_full segments store --count 1
+expect_full label segments.csv
+expect_full --help
+expect_full absorb --help
 exit $failed
