@@ -79,7 +79,8 @@ those in a file. Then label any baskets with them, while the store moves on:
 
 Costs and distances are compared exactly, and a distance that equals D is within it.
 
-The exit code is 2 for a wrong option, and 1 if a command fails.
+The exit code is 2 for a wrong option, and 1 if a command fails, even if it's only that the disk is
+too full for what it prints. `absorb` has saved its baskets by then.
 
 **After a kill, run the same command again.** The store remembers how much of its input it has, checks
 that the input still begins with those bytes, and goes on from there. That also picks up lines that
@@ -190,6 +191,7 @@ save it. If any of that fails, the store is reported as damaged, and its last sa
   So are the starting groups and their copies, on sets of more than 500.
 - Rounding and printing a segment's width, reading a file of segments, and printing labels with
   their line numbers. `label`'s rules for lines are compared with `absorb`'s.
+- The exit code when the output's disk is full.
 - That `segments` lets go of the store before it prints.
 - Damaged files, commands that run at the same time and how long they wait for each other, saving
   every second, and the cache's limit.

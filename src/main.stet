@@ -129,7 +129,7 @@ fn absorb(path: Path, input_path: Path?, options: Absorb) {
 
   added = opened.baskets - before
   noun = if added == 1 { "basket" } else { "baskets" }
-  Console.print("absorbed {added} {noun}, {opened.baskets} in all")
+  io.with_stdout(add => add("absorbed {added} {noun}, {opened.baskets} in all\n"))
 }
 
 // The store is closed before anything is printed, so that a slow reader can't hold up a writer.
@@ -166,7 +166,7 @@ fn label(path: Path, input_path: Path?, options: Label) {
 }
 
 fn run() {
-  match cli.read<Command>("clusters") {
+  match cli.read<Command>("clusters", prints_help: false) {
     :create(file, options) => create(file.path(), options)
     :resize(file, options) => resize(file.path(), options)
     :absorb(file, input, options) => absorb(file.path(), input?.path(), options)
@@ -177,9 +177,18 @@ fn run() {
   }
 }
 
+// Prints the help that was asked for, or what's wrong with the command line. If `cli.read` printed
+// the help, it would end the program before a full disk could be reported.
+fn report_usage(usage: cli.Error) -> u8 {
+  code = cli.report(usage)
+  if Stdout.flush() is :failed(reason) { fail io.Error { path: "standard output", reason } }
+  code
+}
+
 fn main() -> u8 {
-  run() catch e {
-    if e is cli.Error(usage) { return cli.report(usage) }
+  {
+    run() catch cli.Error(usage) { return report_usage(usage) }
+  } catch e {
     return io.report(1, "clusters: {e}")
   }
 
