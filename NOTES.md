@@ -1,15 +1,13 @@
 # Notes
 
 ## Open questions about the spec
-- **What should `resize` do with a size that's too small for the store's clusters?** The ticket
-  says that it sets the size, but also that no cluster changes, and rule 4 says that the file stays
-  within its size. For now it's refused with exit 1, and the message gives the least size that would
-  do. Should there be an option that widens the clusters until they fit, or that packs them into
-  fewer leaves? Either would change which clusters later baskets join.
 - **Should `segments` guard its sample against a regular pattern?** It takes evenly spaced baskets
   in rank order, as the ticket says, so it can miss a large kind whose clusters alternate with
   another's. For i from 0 to 1,999, absorb `i,0` if i is even and `i,100000` if it's odd, at 1M.
   Every fourth basket starts a group, so the odd half gets none, and `--count 2` mixes the two kinds.
+- **Should `--skip-invalid` stop if it can't write its report?** If standard error alone goes to a full
+  disk, the report of any skipped line is lost, and the run exits 0. That includes a spreadsheet's
+  error (rule 13), which the ticket says to skip like any bad amount.
 
 ## Rules that must always hold
 1. The clusters' counts, sums and sums of squares add up to exactly those of the baskets accepted.
@@ -85,6 +83,7 @@
   of that size can have. That counts the sixteenth of the leaves that's kept for a rebuild, so
   `status` may then show more leaves than the figure after "of", and the store is simply full. A
   higher `--spare` leaves fewer leaves, so it can be refused even at the same size.
+- `resize` never widens or repacks clusters to make them fit. It exits 1, and gives the least size.
 - An unfinished rebuild is still unfinished after a resize, and the next basket finishes it.
 - `resize` checks every page first, and refuses a damaged store. A refusal writes nothing.
 - If a disk error stops `resize`, the store keeps its old size, though its file may have got shorter.
