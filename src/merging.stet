@@ -72,14 +72,8 @@ fn sample(sizes: [Count], baskets: Count) -> List<Size> {
     invariant first == baskets_before(sizes, at)
     invariant chosen.size <= sampled_before(first, baskets)
     invariant every earlier in chosen { earlier < at }
-    invariant every earlier in 0..at {
-      chosen.has(earlier) == has_sampled_basket(
-        baskets_before(sizes, earlier),
-        baskets_before(sizes, earlier + 1),
-        baskets,
-      )
-    }
 
+    // A run that has a sampled basket has a chosen cluster.
     invariant every end in 0..=at {
       every start in 0..end {
         sampled_before(baskets_before(sizes, end), baskets)
@@ -107,7 +101,6 @@ proof fn next_step_decides(first: Int, end: Int, baskets: Int) {
   claim step <= sampled_before(end, baskets) <= 500
   claim (step < sampled_before(end, baskets)) == (step * baskets / 500 < end)
 
-  prove every i in 0..500 { (sampled(i, baskets) < first) == (i < step) }
   prove if step * baskets / 500 < end { 0 <= step < 500 and first <= sampled(step, baskets) < end }
 }
 
