@@ -4,10 +4,10 @@
 - **Should `segments` guard its sample against a regular pattern?** It takes evenly spaced baskets
   in rank order, as the ticket says, so it can miss a large kind whose clusters alternate with
   another's. For i from 0 to 1,999, absorb `i,0` if i is even and `i,100000` if it's odd, at 1M.
-  Every fourth basket starts a group, so the odd half gets none, and `--count 2` mixes the two kinds.
-- **Should `--skip-invalid` stop if it can't write its report?** If standard error alone goes to a full
-  disk, the report of any skipped line is lost, and the run exits 0. That includes a spreadsheet's
-  error (rule 13), which the ticket says to skip like any bad amount.
+  Every fourth basket starts a group, so the odd half gets none, and `--count 2` mixes the two.
+- **Should `--skip-invalid` stop if it can't write its report?** If standard error alone goes to a
+  full disk, the report of any skipped line is lost, and the run exits 0. That includes a
+  spreadsheet's error (rule 13), which the ticket says to skip like any bad amount.
 
 ## Rules that must always hold
 1. The clusters' counts, sums and sums of squares add up to exactly those of the baskets accepted.
@@ -91,8 +91,8 @@
 - The file begins at 8 KiB and grows toward its allowance. K, M, G and T are powers of 1,024.
 - The format holds up to 65,535 columns, 2^48 baskets and 16 TiB. More is refused.
 - Centers and widths are rounded to three places, with a tie going to the even digit.
-- Groups start in the order that `show` ranks their clusters in, whatever their copies. A merged group
-  keeps the earlier place, however large it grows.
+- Groups start in the order that `show` ranks their clusters in, whatever their copies. A merged
+  group keeps the earlier place, however large it grows.
 - Of two merges that cost the same, `segments` makes the one with the earlier first group, and then
   the earlier second. A cluster that's as near to two groups goes to the earlier.
 - Segments are ranked as clusters are.

@@ -88,17 +88,17 @@ were appended. For a new input, pass a higher `--batch` number, such as the date
 while the last batch is unfinished, unless you add `--abandon`. With no `--batch`, the number is 1.
 
 A new batch doesn't take out the baskets of the last, even an abandoned one. Any that you give again
-are counted twice. So both refusals say how many lines have been read: leave those out of the new
-batch.
+are counted twice. So when `absorb` refuses a changed input, or a new batch while the last is
+unfinished, it says how many lines it has read. Leave those out of the new batch.
 
 **Speed.** A save never overwrites the last one, so `create --spare PERCENT` keeps a share of the
 file free, 25 by default. With less, the file holds more clusters but is synced more often. At 50
 it's only synced about once a second, unless the cache of 64 MiB of pages fills. On one machine, a
 million baskets of 8 columns took 0.6 s in a 1M store and 6 s in a 64M one, or 0.4 s and 3 s at 50.
 `show` and `segments` hold all the clusters in memory. On four cores, a 64M store of a million
-clusters took each about 125 MB and under a second. `segments` took 4 s when the clusters were almost
-as far from each of 500 groups. `resize` reads every page, and took 1.5 s and 13 MB for a store of
-1 GB.
+clusters took each about 125 MB and under a second. `segments` took 4 s when the clusters were
+almost as far from each of 500 groups. `resize` reads every page, and took 1.5 s and 13 MB for a
+store of 1 GB.
 
 ## What's proved
 The proofs are about the clusters in memory, and where and in what order things are written. Three
@@ -148,10 +148,10 @@ The rules:
 - **Segments add up.** With segment 0, their sizes, sums and squares are exactly those of the
   clusters that were read, and there are at most K others. That all of a store's clusters are read,
   even in the middle of a rebuild, is only tested.
-- **The sample.** Given the clusters' sizes in order, it has just those that hold one of the 500
-  evenly spaced baskets, once each and in that order. Any unbroken run of clusters with a
-  five-hundredth of the baskets has one in it. When a sample is taken, the order that it's given and
-  the number of copies are only tested.
+- **The sample that starts the groups.** It has just the clusters that hold one of the 500 evenly
+  spaced baskets, once each and in order. No unbroken run of clusters with a five-hundredth of the N
+  baskets is passed over. That a sample is taken just when there are more than 500 clusters, that
+  they're in rank order, and how many copies each counts as, are only tested.
 - **Merging.** Each merge is of the pair of groups that's exactly the cheapest at the time, with a
   tie going to the earliest first member and then the earliest second. Merging stops at K groups.
 - **A cluster's group.** The group that's chosen for a cluster is the first of the nearest. Segment
