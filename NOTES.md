@@ -1,14 +1,5 @@
 # Notes
 
-## Open questions about the spec
-- **Should `segments` guard its sample against a regular pattern?** It takes evenly spaced baskets
-  in rank order, as the ticket says, so it can miss a large kind whose clusters alternate with
-  another's. For i from 0 to 1,999, absorb `i,0` if i is even and `i,100000` if it's odd, at 1M.
-  Every fourth basket starts a group, so the odd half gets none, and `--count 2` mixes the two.
-- **Should `--skip-invalid` stop if it can't write its report?** If standard error alone goes to a
-  full disk, the report of any skipped line is lost, and the run exits 0. That includes a
-  spreadsheet's error (rule 13), which the ticket says to skip like any bad amount.
-
 ## Rules that must always hold
 1. The clusters' counts, sums and sums of squares add up to exactly those of the baskets accepted.
    A split or a rebuild loses nothing and doubles nothing.
@@ -30,7 +21,8 @@
     reads.
 11. Resizing changes no cluster. It only changes the store's size, and how many leaves it may have.
 12. After a kill or a power cut during `resize`, the store opens with the old size or the new one.
-13. A row that begins with one of the seven spreadsheet errors is never dropped without a report.
+13. A row that begins with one of the seven spreadsheet errors is never dropped without a report
+    being sent to standard error. `--skip-invalid` goes on even if that can't be written.
 14. Each line of `show` is about the same cluster as that line of `show --sums`.
 
 ## Other rules
