@@ -5,8 +5,8 @@
 import crc
 import io
 import tasks
-import ./basket { max_line_bytes }
 import ./header { Progress }
+import ./lines { Cursor, Rules, Stop }
 import ./store { Store }
 
 // About how long a basket can wait to be saved.
@@ -14,26 +14,16 @@ const save_interval = 1s
 
 pub data Options { batch: Size, abandons: Bool = false, skips_invalid: Bool = false }
 
-// Why the input can't be read to its end. All the lines before the trouble are saved.
-pub type Stop =
-  | old_batch(current: Size)
-  | unfinished_batch(Progress)
-  | different_input(Progress)
-  | invalid_line(number: Size, basket.Problem)
-  | unended_line(number: Size)
-  | unreadable(io.Error)
+// Why none of an input is absorbed.
+pub type Refusal = old_batch(current: Size) | unfinished_batch(Progress) | different_input(Progress)
 
-pub Stop is Shown {
+pub Refusal is Shown {
   fn text(self) -> LogLine {
     match self {
       :old_batch(current) => "the store has moved on to batch {current}"
       :unfinished_batch(so_far) =>
         "batch {so_far.batch} is unfinished. Resume it, or pass --abandon{warning(so_far)}"
       :different_input(so_far) => "this isn't the input of batch {so_far.batch}. For a new input, pass a higher --batch{warning(so_far)}"
-      :invalid_line(number, problem) => "line {number}: {problem}"
-      :unended_line(number) =>
-        "line {number} has no newline, so it may be cut short. End it, and run this again"
-      :unreadable(error) => "{error}"
     }
   }
 }
@@ -49,15 +39,15 @@ fn warning(so_far: Progress) -> LogLine {
 fn starting_point(progress: Progress, options: Options) -> Progress {
   batch = options.batch
   if batch == progress.batch { return progress }
-  if batch < progress.batch { fail Stop.old_batch(progress.batch) }
-  if not progress.is_finished and not options.abandons { fail Stop.unfinished_batch(progress) }
+  if batch < progress.batch { fail Refusal.old_batch(progress.batch) }
+  if not progress.is_finished and not options.abandons { fail Refusal.unfinished_batch(progress) }
 
   Progress { batch }
 }
 
 pub fn absorb(edit store: Store, edit input: io.Reader, options: Options) {
   // When a run says how far it got, all that it wrote is on the disk.
-  claim if succeeds or fails Stop(_) {
+  claim if succeeds or fails Refusal(_) or fails Stop(_) {
     after io.File.write_at(_, _, _) returned _ { io.File.sync returned _ }
   }
 
@@ -68,7 +58,8 @@ pub fn absorb(edit store: Store, edit input: io.Reader, options: Options) {
   store.advance(Progress { ..start, is_finished: false })
   store.save()
 
-  absorb_lines(edit store, edit input, options) catch Stop(reason) {
+  // All the lines before any trouble are saved.
+  absorb_lines(edit store, edit input, options.skips_invalid) catch Stop(reason) {
     store.save_and_settle()
     fail reason
   }
@@ -81,64 +72,36 @@ pub fn absorb(edit store: Store, edit input: io.Reader, options: Options) {
 fn skip_what_was_read(edit input: io.Reader, progress: Progress) {
   var left: Int = progress.bytes, checksum: u64 = 0
   while left > 0 {
-    size = min(left, fill(edit input, 1))
+    size = min(left, lines.fill(edit input, 1))
     if size == 0 { break }
     checksum = crc.crc64(checksum, input.buffered()[..size])
     input.skip(size)
     left -= size
   }
 
-  if left > 0 or checksum != progress.checksum { fail Stop.different_input(progress) }
+  if left > 0 or checksum != progress.checksum { fail Refusal.different_input(progress) }
 }
 
-fn absorb_lines(edit store: Store, edit input: io.Reader, options: Options) {
-  var save_at = Clock.monotonic() + save_interval, searched = 0
+fn absorb_lines(edit store: Store, edit input: io.Reader, skips_invalid: Bool) {
+  rules = Rules { columns: store.pager.layout.columns, source: :store, skips_invalid }
+  var cursor = Cursor(rules, store.progress.lines), save_at = Clock.monotonic() + save_interval
 
-  // The store's progress, plus what has been dropped of a line that's too long. The store only
-  // moves on by whole lines, so that the rest of one is never taken for another.
-  var seen = store.progress
+  // This runs ahead of the store's progress inside a line that's too long. The store only moves on
+  // by whole lines, so that the rest of one is never taken for another.
+  var seen = copy store.progress
   loop {
-    while input.buffered()[searched..].find('\n') is some(at) {
-      size = searched + at + 1
-      absorb_line(edit store, seen, input.buffered()[..size], options)
-      input.skip(size)
-      seen = store.progress
-      searched = 0
+    while cursor.next(edit input, bytes => seen = past(seen, bytes)) is some(line) {
+      seen.lines = line.number
+      if line.basket is some(amounts) { store.absorb(amounts, seen) } else { store.advance(seen) }
     }
 
-    if input.buffered().size > max_line_bytes {
-      if not options.skips_invalid { fail Stop.invalid_line(seen.lines + 1, :too_long) }
-      seen = past(seen, input.buffered())
-      input.skip(input.buffered().size)
-    }
-
-    searched = input.buffered().size
     if not arrives_before(save_at, edit input) {
       store.save()
       save_at = Clock.monotonic() + save_interval
     }
 
-    if fill(edit input, searched + 1) == searched { break }
+    if not cursor.wait_for_more(edit input) { break }
   }
-
-  if seen != store.progress or not input.buffered().trim().is_empty() {
-    fail Stop.unended_line(seen.lines + 1)
-  }
-}
-
-// `line` goes from `seen` through the newline. That's all of it, unless it's too long.
-fn absorb_line(edit store: Store, seen: Progress, line: [u8], options: Options) {
-  after = Progress { ..past(seen, line), lines: seen.lines + 1 }
-  parsed = {
-    if after.bytes - store.progress.bytes - 1 > max_line_bytes { fail basket.Problem.too_long }
-    basket.parse(line, store.pager.layout.columns)
-  } catch problem {
-    if not options.skips_invalid { fail Stop.invalid_line(after.lines, problem) }
-    Log.line("clusters: skipped line {after.lines}: {problem}")
-    none
-  }
-
-  if parsed is some(amounts) { store.absorb(amounts, after) } else { store.advance(after) }
 }
 
 fn past(progress: Progress, bytes: [u8]) -> Progress {
@@ -147,7 +110,7 @@ fn past(progress: Progress, bytes: [u8]) -> Progress {
 }
 
 // Whether more of the input, or its end, comes before the deadline. If the read fails for another
-// reason, it fails again in `fill`.
+// reason, it fails again in `Cursor.wait_for_more`.
 fn arrives_before(deadline: MonotonicTime, edit input: io.Reader) -> Bool {
   now = Clock.monotonic()
   if now >= deadline { return false }
@@ -155,8 +118,4 @@ fn arrives_before(deadline: MonotonicTime, edit input: io.Reader) -> Bool {
   wanted = input.buffered().size + 1
   _ = tasks.limit_waits(deadline - now, () => input.fill(wanted)) catch _ { return false }
   true
-}
-
-fn fill(edit input: io.Reader, size: Int) -> Int {
-  input.fill(size) catch e { fail Stop.unreadable(e) }
 }

@@ -1,4 +1,5 @@
 import system { FakeDisk }
+import ./basket { max_line_bytes }
 import ./helpers { tiny_layout }
 
 with Fs, Disk, FileInfo, FileControl = FakeDisk.new()
@@ -30,6 +31,9 @@ test "a run resumes past a spreadsheet's error that was once taken for a comment
 
   io.save("in", earlier + "1,2\n#N/A,3\n")
   var input = io.reader("in")
-  expect absorb(edit older, edit input, Options { batch: 1 }) fails :invalid_line(4, :bad_amount(1))
+  expect absorb(edit older, edit input, Options { batch: 1 }) fails Stop.invalid_line(
+    4,
+    :bad_amount(1),
+  )
   expect older.baskets == 2 and older.progress.lines == 3
 }
