@@ -4,6 +4,7 @@ import io
 import settings
 import ./campaign
 import ./feed
+import ./header
 import ./labeling
 import ./layout { Allowance, Columns, SparePercent }
 import ./locks
@@ -22,7 +23,7 @@ claim never uses files except [
   io.File.sync,
   locks.try_lock,
   store.create,
-  store.write_header,
+  header.write,
   pager.Pager.write,
   pager.Pager.trim,
 ]

@@ -1,14 +1,13 @@
 // The storage engine: a tree of clusters in one file.
 //
-// A save writes the changed nodes to free pages, syncs, and then writes the header. There are two
-// copies of that, and one is only written while the other is safely on the disk.
+// A save writes the changed nodes to free pages, syncs, and then writes the header (header.stet).
 //
 // A rebuild sets the tree aside, and moves its clusters into a new one a step at a time. Each is in
 // just one of the two trees after any step, so a rebuild is saved and resumed like other work.
 import io
 import ./census { stays_within }
-import ./header { Header, Progress }
-import ./layout { Allowance, Columns, Extent, Layout, SparePercent, block_bytes, first_page_at }
+import ./header { Header, Progress, is_same_store }
+import ./layout { Allowance, Columns, Extent, Layout, SparePercent, first_page_at }
 import ./locks
 import ./node { Limits }
 import ./pager { Damage, Pager }
@@ -86,43 +85,31 @@ pub fn create(path: Path, layout: Layout, width: Width) {
 pub fn open_to_read(path: Path) -> Store {
   file = io.open(path)
   locks.lock_header(file, :shared)
-  (saved, _) = read_header(file)
+  (saved, _) = header.read(file)
   load(file, saved, usual_cache_bytes)
 }
 
 pub fn open_to_write(path: Path, cache_bytes: Size = usual_cache_bytes) -> Store {
   // The copy of the header that was read is on the disk before the other is written over, and both
   // are before any page can be reused.
-  claim before write_header(_, written, first) {
+  claim before header.write(_, written, first) {
     io.File.sync returned _
-      and any read_header(_) returned found { written == found.0 and first != found.1 }
+      and any header.read(_) returned found { written == found.0 and first != found.1 }
   }
 
   claim if succeeds {
-    write_header returned _ and after write_header(_, _, _) returned _ { io.File.sync returned _ }
+    header.write returned _ and after header.write(_, _, _) returned _ { io.File.sync returned _ }
   }
 
   claim if succeeds { io.sync_parent(path) returned _ }
 
   file = io.open_to_write(path, create: false)
   locks.become_writer(file)
-  (saved, good_copy) = read_header(file)
+  (saved, good_copy) = header.read(file)
   store = load(file, saved, cache_bytes)
-  take_over(path, store.pager.file, saved, good_copy)
+  header.take_over(path, store.pager.file, saved, good_copy)
   store.pager.trim()
   store
-}
-
-// Finishes what the last writer may have left unsynced.
-fn take_over(path: Path, file: io.File, saved: Header, good_copy: HeaderCopy) {
-  // Whatever made the file may have been stopped before its name was on the disk.
-  io.sync_parent(path)
-
-  // The last run may have been stopped before its header was on the disk twice, or even once. Until
-  // it is, the pages that it freed aren't safe to reuse.
-  file.sync()
-  write_header(file, saved, 1 - good_copy)
-  file.sync()
 }
 
 // Gives a store the layout that it would have if it had been made with these options. Nothing is
@@ -130,37 +117,37 @@ fn take_over(path: Path, file: io.File, saved: Header, good_copy: HeaderCopy) {
 pub fn resize(path: Path, allowance: Allowance, spare: SparePercent) {
   // Each header that's written has the old layout or the size that's asked for, and all the rest
   // of what was read, apart from where the roots are.
-  claim before write_header(_, written, _) {
-    any read_header(_) returned found {
+  claim before header.write(_, written, _) {
+    any header.read(_) returned found {
       is_same_store(written, found.0)
         and (written.layout == found.0.layout or written.layout.allowance == allowance)
     }
   }
 
   // It starts as any writer does, and its pages are all within the new size.
-  claim before take_over(_, _, kept, kept_copy) {
-    any read_header(_) returned found { kept == found.0 and kept_copy == found.1 }
+  claim before header.take_over(_, _, kept, kept_copy) {
+    any header.read(_) returned found { kept == found.0 and kept_copy == found.1 }
   }
 
   claim before Pager.write(writer, _) {
-    take_over returned _ and writer.layout.allowance == allowance
+    header.take_over returned _ and writer.layout.allowance == allowance
   }
 
-  claim before Pager.trim(_) { take_over returned _ }
+  claim before Pager.trim(_) { header.take_over returned _ }
 
   // A header only follows its synced pages, and a new size only follows the synced cut.
-  claim before write_header(_, _, _) {
+  claim before header.write(_, _, _) {
     after Pager.write(_, _) returned _ { io.File.sync returned _ }
   }
 
-  claim before publish(_, written) {
-    (any read_header(_) returned found { written.layout == found.0.layout })
+  claim before header.publish(_, written) {
+    (any header.read(_) returned found { written.layout == found.0.layout })
       or any Pager.trim(trimmed) returned _ { trimmed.layout == written.layout }
   }
 
   claim if succeeds {
-    any publish(_, written) returned _ { written.layout.allowance == allowance }
-      and after write_header(_, _, _) returned _ { io.File.sync returned _ }
+    any header.publish(_, written) returned _ { written.layout.allowance == allowance }
+      and after header.write(_, _, _) returned _ { io.File.sync returned _ }
   }
 
   claim if fails locks.InUse(_) or fails BelowLeast(_) or fails TooFull(_) {
@@ -169,7 +156,7 @@ pub fn resize(path: Path, allowance: Allowance, spare: SparePercent) {
 
   file = io.open_to_write(path, create: false)
   locks.become_writer(file)
-  (saved, good_copy) = read_header(file)
+  (saved, good_copy) = header.read(file)
   layout = saved.layout.resized(allowance, spare)
     else fail BelowLeast { columns: saved.layout.columns }
 
@@ -179,44 +166,16 @@ pub fn resize(path: Path, allowance: Allowance, spare: SparePercent) {
   store.each_cluster(_ => {})  // This checks every page.
 
   var pager = (take store.pager).with_layout(layout)
-  take_over(path, pager.file, saved, good_copy)
+  header.take_over(path, pager.file, saved, good_copy)
   moved = move_pages(saved, edit pager)
 
   // The file is cut before the header changes, so that it's never larger than its header allows.
   pager.trim()
   resized = Header { ..moved, layout }
-  publish(pager.file, resized) catch e {
-    if resized != moved { take_back(path, pager.file, moved, resized) }
+  header.publish(pager.file, resized) catch e {
+    if resized != moved { header.take_back(path, pager.file, moved, resized) }
     fail e
   }
-}
-
-spec fn is_same_store(one: Header, other: Header) -> Bool {
-  Header { ..one, layout: other.layout, tree: other.tree, old_tree: other.old_tree } == other
-    and (one.tree is none) == (other.tree is none)
-    and (one.old_tree is none) == (other.old_tree is none)
-}
-
-// Makes this the store's header, once all that came before it is on the disk.
-fn publish(file: io.File, saved: Header) {
-  claim before write_header(_, written, _) { written == saved and io.File.sync returned _ }
-
-  file.sync()
-  write_header(file, saved, 0)
-  file.sync()
-}
-
-// A write or a sync that fails may still take effect. If it has, this puts the header back as it
-// `was`. That takes another handle, as nothing can be written through one whose sync has failed.
-fn take_back(path: Path, failed: io.File, was: Header, attempted: Header) {
-  file = io.open_to_write(path, create: false)
-  if read_header(file).0 != attempted { return }
-  locks.unlock_header(failed)
-
-  // The first copy was synced if the second has been touched. If not, only the second is safe.
-  is_second_safe = file.read_exact(block_bytes, block_bytes) == header.encode(was)
-  write_header(file, was, if is_second_safe { 0 } else { 1 })
-  file.sync()
 }
 
 fn Store.extent(self) -> Extent {
@@ -245,43 +204,8 @@ fn move_pages(saved: Header, edit pager: Pager) -> Header {
 
     if latest.tree is some(root) { latest.tree = relocation.move(root, edit pager) }
     if latest.old_tree is some(root) { latest.old_tree = relocation.move(root, edit pager) }
-    publish(pager.file, latest)
+    header.publish(pager.file, latest)
   }
-}
-
-type HeaderCopy = Int where 0 <= it <= 1
-
-// A save writes the first copy first, so that one is never the older.
-fn read_header(file: io.File) -> (Header, HeaderCopy) {
-  claim if succeeds { result.0.layout.is_roomy() }
-  claim if succeeds {
-    last io.File.read_exact(_, at, _) returned _ and at == result.1 * block_bytes
-  }
-
-  for number in 0..=1 {
-    block = file.read_exact(number * block_bytes, block_bytes) else break
-    if header.decode(block) is some(saved) { return (saved, number) }
-  }
-
-  fail Damage.bad_header
-}
-
-fn write_header(file: io.File, saved: Header, first: HeaderCopy) {
-  claim before io.File.write_at(_, at, data) { at + data.size <= first_page_at }
-  claim never uses files except [io.File.write_at, io.File.sync, locks.try_lock]
-
-  // It begins with the copy that it's told to, and never has both unsynced.
-  claim before io.File.write_at(_, at, _) {
-    (io.File.write_at called or at == first * block_bytes)
-      and after io.File.write_at(_, _, _) returned _ { io.File.sync returned _ }
-  }
-
-  block = header.encode(saved)
-  locks.lock_header(file, :exclusive)
-  file.write_at(first * block_bytes, block)
-  file.sync()
-  file.write_at((1 - first) * block_bytes, block)
-  locks.unlock_header(file)
 }
 
 // The free pages aren't listed in the file. They're the ones that no branch links to.
@@ -452,7 +376,7 @@ pub fn Store.save(edit self) {
   claim if succeeds { @is_saved }
 
   // The header has the store's limit and place in the input, and only follows its synced pages.
-  claim before write_header(_, written, _) {
+  claim before header.write(_, written, _) {
     written.layout == old @pager.layout
       and written.width == old @pager.width
       and written.progress == old @progress
@@ -473,7 +397,7 @@ pub fn Store.save(edit self) {
   }
 
   @pager.file.sync()
-  write_header(@pager.file, saved, 0)
+  header.write(@pager.file, saved, 0)
   @pager.note_saved()
   @is_saved = true
 }

@@ -2,6 +2,7 @@ import random
 import system { FakeDisk }
 import tasks
 import ./helpers { scattered, tiny_layout, totals_of_baskets, totals_of_clusters }
+import ./layout { block_bytes }
 import ./model { Group }
 import ./node { Entry, Node }
 import ./report
@@ -604,7 +605,7 @@ test "whatever totals a file's two trees have, it's refused or has segments" (se
     old_tree: older.0,
   }
 
-  write_header(pager.file, forged, 0)
+  header.write(pager.file, forged, 0)
   options = segments.Options { count: 1 + rng.below(3) }
   lines = report.segment_lines(segments.of_store("store", options), false) catch Damage(_) {
     return
@@ -623,7 +624,7 @@ test "whatever totals a file's pages have, it's refused or goes on counting" (se
     tree: pager.write(Node { level: 1, entries }),
   }
 
-  write_header(pager.file, forged, 0)
+  header.write(pager.file, forged, 0)
   before = saved_clusters() catch Damage(_) { return }
   baskets = scattered(20, 2147483647)
   resume(baskets) catch TooManyBaskets(_) { return }
@@ -633,7 +634,7 @@ test "whatever totals a file's pages have, it's refused or goes on counting" (se
 
 fn resize_to(pages: Size) { resize("store", tiny_layout(pages).allowance, 0) }
 
-fn saved_header() -> Header { read_header(io.open("store")).0 }
+fn saved_header() -> Header { header.read(io.open("store")).0 }
 
 // All that a resize has to leave alone: each node's level and totals in order, and the header apart
 // from its layout and links.
@@ -812,7 +813,7 @@ fn make_thin_store(baskets: [[Amount; 2]]) {
     thin_tree(baskets, edit for_leaves, edit for_branches).below else panic("it was written")
   progress = Progress { lines: baskets.size }
   saved = Header { layout: tiny_layout(200), width: 0, baskets: baskets.size, progress, tree: root }
-  publish(for_leaves.file, saved)
+  header.publish(for_leaves.file, saved)
 }
 
 // `saves` is how many it takes to move the pages.
@@ -899,12 +900,12 @@ test "a failed resize and a reader that's waiting for it don't wait for each oth
   create("store", tiny_layout(26), 0)
   (file, was) = (io.open_to_write("store"), saved_header())
   attempted = Header { ..was, layout: tiny_layout(40) }
-  write_header(file, attempted, 0)
+  header.write(file, attempted, 0)
   locks.lock_header(file, :exclusive)
   _ = tasks.all(
     () => {
       _ = tasks.sleep(1s)
-      take_back("store", file, was, attempted)
+      header.take_back("store", file, was, attempted)
     },
     () => open_to_read("store").baskets,
   )
