@@ -1,7 +1,8 @@
-// Only one run adds to a store at a time. Others can read it meanwhile, as its input may never end.
+// Only one run writes to a store at a time, whether it's absorbing or resizing. Others can read the
+// store meanwhile, as an input may never end.
 //
 // A reader only has to keep the header from changing, since no page of the latest save is ever
-// overwritten. These locks are on bytes of the file, and end when it's closed.
+// overwritten or cut off. These locks are on bytes of the file, and end when it's closed.
 import io
 import system
 import tasks
@@ -10,6 +11,7 @@ const writer_byte = 0
 const header_byte = 1
 const gate_byte = 2
 
+// The message is the same if the other run is a resize, since the lock doesn't say which it is.
 pub type InUse {}
 
 pub InUse is Shown {

@@ -1,15 +1,39 @@
-// Moves a saved tree's pages away from the end of the file, so that the file can be cut shorter.
+// Moves the saved trees' pages away from the end of the file, so that a resize can cut it shorter.
 //
 // The pager has the smaller layout, so it reads any page but only writes those that will stay. As
 // in a save, nothing in use is overwritten, and the move only happens once a header links to it.
 import ./census { is_within }
+import ./header { Header, is_same_store }
 import ./node { Link, Node }
 import ./pager { Pager }
+import ./tree { Tree, Usage }
+
+// Moves the trees to within the pager's layout, and returns the header that then links to them.
+// Each round is saved at the old size, which frees the pages of the branches that it copied.
+pub fn move_trees(saved: Header, edit pager: Pager) -> Header {
+  var latest = saved
+
+  // This ends because a layout that can hold the trees has free pages for a whole path.
+  loop {
+    invariant is_same_store(latest, saved) and latest.layout == saved.layout
+
+    var usage = Usage {}
+    Tree.open(latest.tree, pager).add_usage(edit usage, pager)
+    Tree.open(latest.old_tree, pager).add_usage(edit usage, pager)
+    staying = usage.pages.filter(page => page < pager.layout.page_count())
+    pager.set_used(staying, usage.leaves)
+    if staying.size == usage.pages.size { return latest }
+
+    if latest.tree is some(root) { latest.tree = move(root, edit pager) }
+    if latest.old_tree is some(root) { latest.old_tree = move(root, edit pager) }
+    header.publish(pager.file, latest)
+  }
+}
 
 // Copies the nodes that are beyond the pager's layout to free pages, along with the branches above
 // them, and returns the link to use from now on. It moves as many as it can while leaving
 // `reserved` pages free, for the branches above this one. Only one path is in memory at a time.
-pub fn move(link: Link, edit pager: Pager, reserved: Size = 0) -> Link {
+fn move(link: Link, edit pager: Pager, reserved: Size = 0) -> Link {
   // A page that's written has just the clusters, or the totals, of one that was read.
   claim before Pager.write(_, written) {
     any Pager.read(_, _) returned found { has_same_totals(written, found) }

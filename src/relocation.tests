@@ -2,7 +2,6 @@ import system { FakeDisk }
 import ./helpers { scattered, tiny_pager }
 import ./node { Limits }
 import ./summary { Summary }
-import ./tree { Tree, Usage }
 
 with Fs, Disk, FileInfo, FileControl = FakeDisk.new()
 
