@@ -8,9 +8,10 @@ import ./header
 import ./labeling
 import ./layout { Allowance, Columns, SparePercent }
 import ./locks
-import ./merging { GroupCount, MinSize }
+import ./merging { GroupCount }
 import ./pager
 import ./report
+import ./sampling { MinSize }
 import ./segments
 import ./store
 import ./summary { Width }

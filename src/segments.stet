@@ -1,10 +1,11 @@
 // Boils a store's clusters down to a few segments.
 import parallel
-import ./merging { GroupCount, MinSize }
+import ./merging { GroupCount }
 import ./nearness { are_alike, are_close, close_means_alike, is_within_reach }
 import ./node { Entry }
 import ./pager { Damage }
 import ./routing { floats_are_right, is_first_nearest, nearest }
+import ./sampling { MinSize }
 import ./store
 import ./summary { Part, Summary, Width, max_count }
 
@@ -45,7 +46,7 @@ fn of_clusters(clusters: [Summary], options: Options) -> Segments {
 
   claim result.ranked.size <= options.count
 
-  var groups = merging.starting_groups(clusters, options.min_size)
+  var groups = sampling.starting_groups(clusters, options.min_size)
   merging.merge_down(edit groups, options.count)
   share_out(clusters, groups.map(group => Entry.of_cluster(group)), options.within)
 }
