@@ -39,63 +39,70 @@ claim never uses Console except [io.with_stdout, io.write_stdout, cli.read, cli.
 
 // Groups similar shopping baskets into clusters, in a file of a fixed size.
 type Command =
-  | create(store: cli.File, Create)  // make an empty store
-  | resize(store: cli.File, Resize)  // change a store's size, and none of its clusters
-  | absorb(store: cli.File, input: cli.FileOrDash?, Absorb)  // add baskets, or resume adding them
-  | show(store: cli.File, Show)  // print each cluster's size and center
-  | status(store: cli.File)  // check every page, and describe the store
-  | segments(store: cli.File, Segments)  // boil the clusters down to a few segments
-  | label(segments: cli.File, input: cli.FileOrDash?, Label)  // print each basket's segment
+  // make an empty store
+  | create(store: cli.File, CreateOptions)
+  // change a store's size, and none of its clusters
+  | resize(store: cli.File, ResizeOptions)
+  // add baskets, or resume adding them
+  | absorb(store: cli.File, input: cli.FileOrDash?, AbsorbOptions)
+  // print each cluster's size and center
+  | show(store: cli.File, ShowOptions)
+  // check every page, and describe the store
+  | status(store: cli.File)
+  // boil the clusters down to a few segments
+  | segments(store: cli.File, SegmentsOptions)
+  // print each basket's segment
+  | label(segments: cli.File, input: cli.FileOrDash?, LabelOptions)
 
-data Create {
+data CreateOptions {
   columns: Columns,          // how many amounts a basket has
   size: Text,                // the most that the file may take, such as 500K or 64M
   width: Width = 0,          // the width limit to begin with
   spare: SparePercent = 25,  // the share kept free for saving; 50 is fastest, 0 holds the most
 }
 
-data Resize {
+data ResizeOptions {
   size: Text,                // the most that the file may take, such as 500K or 64M
   spare: SparePercent = 25,  // the share kept free for saving; 50 is fastest, 0 holds the most
 }
 
-data Absorb {
+data AbsorbOptions {
   batch: Size = 1,     // the input's number: the last one resumes, and a higher one begins anew
   abandon: Bool,       // begin a new batch even though the last is unfinished
   skip_invalid: Bool,  // report an invalid line and go on
 }
 
-data Show {
+data ShowOptions {
   sums: Bool,  // print exact sums and sums of squares, in place of the center
 }
 
-data Segments {
+data SegmentsOptions {
   count: GroupCount,      // the most segments, not counting segment 0
   min_size: MinSize = 1,  // the fewest baskets in a cluster that starts a group
   within: Width?,         // send a cluster to segment 0 if it's farther than this from every group
   sums: Bool,             // print exact sums and sums of squares, in place of the width and center
 }
 
-data Label {
+data LabelOptions {
   within: Width?,      // label a basket 0 if it's farther than this from every segment
   skip_invalid: Bool,  // report an invalid line and go on
 }
 
 Command is cli.Cli
 
-Create is cli.Cli {
+CreateOptions is cli.Cli {
   columns as "--columns N", size as "--size BYTES", spare as "--spare PERCENT"
 }
 
-Resize is cli.Cli { size as "--size BYTES", spare as "--spare PERCENT" }
-Absorb is cli.Cli { batch as "--batch N" }
-Show is cli.Cli
+ResizeOptions is cli.Cli { size as "--size BYTES", spare as "--spare PERCENT" }
+AbsorbOptions is cli.Cli { batch as "--batch N" }
+ShowOptions is cli.Cli
 
-Segments is cli.Cli {
+SegmentsOptions is cli.Cli {
   count as "--count K", min_size as "--min-size M", within as "--within D"
 }
 
-Label is cli.Cli { within as "--within D" }
+LabelOptions is cli.Cli { within as "--within D" }
 
 fn parse_allowance(text: Str) -> Allowance {
   size = settings.SizeBase.binary.parse_size(text)
@@ -108,19 +115,19 @@ fn too_small(columns: Columns, spare: SparePercent) -> cli.Error {
   cli.invalid("clusters", "--size has to be at least {least / 1024}K for this store")
 }
 
-fn create(path: Path, options: Create) {
+fn create(path: Path, options: CreateOptions) {
   planned = layout.plan(parse_allowance(options.size), options.columns, options.spare)
     else fail too_small(options.columns, options.spare)
   store.create(path, planned, options.width)
 }
 
-fn resize(path: Path, options: Resize) {
+fn resize(path: Path, options: ResizeOptions) {
   store.resize(path, parse_allowance(options.size), options.spare) catch store.BelowLeast(below) {
     fail too_small(below.columns, options.spare)
   }
 }
 
-fn absorb(path: Path, input_path: Path?, options: Absorb) {
+fn absorb(path: Path, input_path: Path?, options: AbsorbOptions) {
   var input = io.reader_or_stdin(input_path), opened = store.open_to_write(path)
   before = opened.baskets
   feed.absorb(edit opened, edit input, feed.Options {
@@ -135,7 +142,7 @@ fn absorb(path: Path, input_path: Path?, options: Absorb) {
 }
 
 // The store is closed before anything is printed, so that a slow reader can't hold up a writer.
-fn show(path: Path, options: Show) {
+fn show(path: Path, options: ShowOptions) {
   clusters = report.ranked_clusters(store.open_to_read(path))
   io.with_stdout(add => for cluster in clusters { add(report.cluster_line(cluster, options.sums)) })
 }
@@ -145,7 +152,7 @@ fn status(path: Path) {
   io.write_stdout(text)
 }
 
-fn print_segments(path: Path, options: Segments) {
+fn print_segments(path: Path, options: SegmentsOptions) {
   claim never uses files except [files.read, locks.try_lock]
 
   found = segments.of_store(path, segments.Options {
@@ -158,7 +165,7 @@ fn print_segments(path: Path, options: Segments) {
   io.with_stdout(add => for line in lines { add(line) })
 }
 
-fn label(path: Path, input_path: Path?, options: Label) {
+fn label(path: Path, input_path: Path?, options: LabelOptions) {
   claim never uses files except [files.read]
 
   fixed = campaign.read(path)

@@ -36,7 +36,7 @@ pub fn Group.is_within(self, width: Width) -> Bool {
 }
 
 // The square of the distance between the centers, as a numerator and a denominator.
-fn Group.distance(self, other: Group) -> (i128, i128) {
+fn Group.squared_distance(self, other: Group) -> (i128, i128) {
   var total: i128 = 0
   for at, sum in @sums {
     difference = sum * other.count - other.sums[at] * @count
@@ -48,7 +48,7 @@ fn Group.distance(self, other: Group) -> (i128, i128) {
 
 // Together they have to be within the limit, and so does the distance between their centers.
 pub fn Group.can_join(self, other: Group, width: Width) -> Bool {
-  (numerator, denominator) = @distance(other)
+  (numerator, denominator) = @squared_distance(other)
   @plus(other).is_within(width)
     and 1_000_000 * numerator <= i128(width.units) * width.units * denominator
 }
@@ -56,8 +56,10 @@ pub fn Group.can_join(self, other: Group, width: Width) -> Bool {
 fn first_nearest(entries: [Entry], to: Group) -> Entry {
   var best = 0
   for at, entry in entries {
-    (a, b) =
-      (of_summary(entry.summary).distance(to), of_summary(entries[best].summary).distance(to))
+    (a, b) = (
+      of_summary(entry.summary).squared_distance(to),
+      of_summary(entries[best].summary).squared_distance(to),
+    )
     if a.0 * b.1 < b.0 * a.1 { best = at }
   }
 

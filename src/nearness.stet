@@ -33,7 +33,7 @@ pub spec fn gap(a: Summary, b: Summary, columns: Int) -> Int {
   gap(a, b, columns - 1) + difference * difference
 }
 
-// A `Summary.distance`, raised by more than rounding can explain.
+// A `Summary.squared_distance`, raised by more than rounding can explain.
 //
 // A center is off by at most 2^-21 in each column, and a sum of 65,535 squares by at most 2^-36 of
 // itself. So two floats for the same exact distance differ by less than 1.1e-6 of either, plus
@@ -47,7 +47,8 @@ pub spec fn margin_is_enough(a: Summary, b: Summary, to: Summary) -> Bool {
   columns = to.columns.size
   a.columns.size == columns
     and b.columns.size == columns
-    and (is_nearer(a, b, to) or b.distance(to) <= with_margin(a.distance(to), columns))
+    and (is_nearer(a, b, to)
+      or b.squared_distance(to) <= with_margin(a.squared_distance(to), columns))
 }
 
 // Negative if a is nearer, positive if b is, and zero for a tie.

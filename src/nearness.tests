@@ -7,19 +7,20 @@ fn centered(count: Count, whole: Int, part: Int = 0, columns: Size = 1) -> Summa
 }
 
 fn is_within_margin(a: Summary, b: Summary, to: Summary) -> Bool {
-  b.distance(to) <= with_margin(a.distance(to), to.columns.size)
+  b.squared_distance(to) <= with_margin(a.squared_distance(to), to.columns.size)
 }
 
 test "thirds on either side of a basket tie, though their floats differ" {
   (high, low, basket) = (centered(3, 5, 2), centered(3, 2, 1), centered(1, 4))
-  expect low.distance(basket) < high.distance(basket)
+  expect low.squared_distance(basket) < high.squared_distance(basket)
   expect compare_exactly(high, low, basket) == 0
 }
 
 test "centers that no float can tell apart are put in order" {
   (near, far) = (centered(max_count, 2147483646, 1), centered(max_count - 1, 2147483646, 1))
   to = centered(each(1, max_count), -2147483648)
-  expect near.distance(to) == far.distance(to) and small_gap(near, to, far.count) is none
+  expect near.squared_distance(to) == far.squared_distance(to)
+    and small_gap(near, to, far.count) is none
   expect compare_exactly(near, far, to) < 0 and compare_exactly(far, near, to) > 0
 }
 

@@ -538,7 +538,9 @@ fn divide(take entries: List<Entry>, min_fill: Int) -> (List<Entry>, List<Entry>
   one = farthest(entries, entries[0].summary)
   other = farthest(entries, one)
   var first = entries
-  first.sort_by(entry => entry.summary.distance(one) - entry.summary.distance(other))
+  first.sort_by(
+    entry => entry.summary.squared_distance(one) - entry.summary.squared_distance(other)
+  )
 
   // These steps keep the proof quick.
   proof {
@@ -548,13 +550,15 @@ fn divide(take entries: List<Entry>, min_fill: Int) -> (List<Entry>, List<Entry>
     }
   }
 
-  nearer = first.count(entry => entry.summary.distance(one) < entry.summary.distance(other))
+  nearer = first.count(
+    entry => entry.summary.squared_distance(one) < entry.summary.squared_distance(other)
+  )
   second = first.split_off(nearer.clamp(min_fill, first.size - min_fill))
   (first, second)
 }
 
 fn farthest(entries: [Entry], from: Summary) -> Summary {
-  entry = entries.max_by(each => each.summary.distance(from)) else panic("no node is empty")
+  entry = entries.max_by(each => each.summary.squared_distance(from)) else panic("no node is empty")
   entry.summary
 }
 

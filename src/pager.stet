@@ -107,7 +107,8 @@ pub fn Pager.write(edit self, node: Node) -> Link {
 
   proved require is_within(node, @width)
 
-  // Every caller has to prove that there's one.
+  // The first makes every caller prove that there's a free page, but never runs. The second does,
+  // so that even a build without proofs would stop before it wrote beyond the allowance.
   proved require @free_pages() > 0
   require @free_pages() > 0
   claim @free_pages() == (old self).free_pages() - Int(succeeds)

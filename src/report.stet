@@ -4,7 +4,8 @@ import ./segments { Segments }
 import ./store { Store }
 import ./summary { Count, Summary }
 
-type Mean = Decimal(3)
+// An average as it's printed.
+type RoundedMean = Decimal(3)
 
 pub fn ranked_clusters(store: Store) -> List<Summary> {
   var clusters = List<Summary>()
@@ -37,8 +38,8 @@ fn center(group: Summary) -> Text {
   group.columns.map(column => "{mean(column.sum, group.count)}").join(",")
 }
 
-fn mean(sum: i128, count: Count) -> Mean {
-  Mean.units(Int((sum * 1000).div_round(count, :half_even) else panic("a count isn't zero")))
+fn mean(sum: i128, count: Count) -> RoundedMean {
+  RoundedMean.units(Int((sum * 1000).div_round(count, :half_even) else panic("a count isn't zero")))
 }
 
 fn sums_line(cluster: Summary) -> Text {

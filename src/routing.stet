@@ -41,16 +41,16 @@ pub fn nearest(entries: [Entry], to: Summary) -> Size {
   claim if floats_are_right(entries, to) { is_first_nearest(entries, result, to) }
 
   // This is the hot loop, and these `if`s compile to no branches.
-  var best = 0, least = entries[0].summary.distance(to), runner_up = F64.infinity()
+  var best = 0, least = entries[0].summary.squared_distance(to), runner_up = F64.infinity()
   for at in 1..entries.size {
-    invariant 0 <= best < at and identical(least, entries[best].summary.distance(to))
+    invariant 0 <= best < at and identical(least, entries[best].summary.squared_distance(to))
     invariant if floats_are_right(entries, to) {
       every other in 0..at {
-        other == best or runner_up <= entries[other].summary.distance(to)
+        other == best or runner_up <= entries[other].summary.squared_distance(to)
       }
     }
 
-    distance = entries[at].summary.distance(to)
+    distance = entries[at].summary.squared_distance(to)
     loser = if distance < least { least } else { distance }
     spec earlier = runner_up
     runner_up = if loser < runner_up { loser } else { runner_up }
@@ -73,7 +73,7 @@ fn settle_close_call(entries: [Entry], to: Summary, favorite: Size) -> Size {
   claim result < entries.size
   claim if floats_are_right(entries, to) { is_first_nearest(entries, result, to) }
 
-  reach = with_margin(entries[favorite].summary.distance(to), to.columns.size)
+  reach = with_margin(entries[favorite].summary.squared_distance(to), to.columns.size)
   var best = favorite
   for at, entry in entries {
     invariant if floats_are_right(entries, to) {
@@ -81,7 +81,7 @@ fn settle_close_call(entries: [Entry], to: Summary, favorite: Size) -> Size {
         and every other in 0..at { not beats(entries, other, best, to) }
     }
 
-    if at == best or reach < entry.summary.distance(to) { continue }
+    if at == best or reach < entry.summary.squared_distance(to) { continue }
     order = compare_exactly(entry.summary, entries[best].summary, to)
     if order < 0 or (order == 0 and at < best) { best = at }
   }

@@ -131,7 +131,7 @@ pub fn Summary.outranks(self, other: Summary) -> Bool {
 }
 
 // The square of the distance between the two centers.
-pub fn Summary.distance(self, other: Summary) -> F64 {
+pub fn Summary.squared_distance(self, other: Summary) -> F64 {
   require other.center.size == @center.size
 
   var total = 0.0
@@ -245,7 +245,7 @@ pub fn Summary.width(self) -> Width? {
 // Roughly how wide the two groups would be together. It only guides the choice of a new limit.
 pub fn Summary.joined_width(self, other: Summary) -> F64 {
   count = F64(@count + other.count)
-  between = @distance(other) * F64(@count) * F64(other.count) / count
+  between = @squared_distance(other) * F64(@count) * F64(other.count) / count
   (2.0 * (@scatter() + other.scatter() + between) / (count - 1.0)).sqrt()
 }
 

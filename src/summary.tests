@@ -17,7 +17,7 @@ test "a summary has the count, sums and squares of its baskets" {
   total = summarize([1, -2], [[3, 4], [5, 1]])
   expect total.count == 3
   expect total.columns == [Column { sum: 9, squares: 35 }, Column { sum: 3, squares: 21 }]
-  expect total.distance(Summary.of_basket([0, 5])) == 25.0
+  expect total.squared_distance(Summary.of_basket([0, 5])) == 25.0
 }
 
 test "groups rank by size, then by center, and only then by their squares" {

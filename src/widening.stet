@@ -30,7 +30,7 @@ fn narrowest_joins(leaf: [Entry]) -> List<F64> {
   for a in 0..leaf.size {
     for b in 0..a {
       (one, other) = (leaf[a].summary, leaf[b].summary)
-      width = max(one.joined_width(other), one.distance(other).sqrt())
+      width = max(one.joined_width(other), one.squared_distance(other).sqrt())
       widths[a] = min(widths[a], width)
       widths[b] = min(widths[b], width)
     }
