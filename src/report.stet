@@ -8,8 +8,7 @@ import ./summary { Count, Summary }
 type RoundedMean = Decimal(3)
 
 pub fn ranked_clusters(store: Store) -> List<Summary> {
-  var clusters = List<Summary>()
-  store.each_cluster(cluster => clusters.push(cluster))
+  var clusters = store.clusters()
   clusters.sort_with((a, b) => a.outranks(b))
   clusters
 }

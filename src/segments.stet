@@ -34,9 +34,7 @@ fn read_clusters(path: Path) -> List<Summary> {
     fail Damage.bad_tree("it has more baskets than it can count")
   }
 
-  var clusters = List<Summary>()
-  opened.each_cluster(cluster => clusters.push(cluster))
-  clusters
+  opened.clusters()
 }
 
 fn of_clusters(clusters: [Summary], options: Options) -> Segments {

@@ -307,3 +307,10 @@ pub fn Store.each_cluster(self, visit: fn(Summary)) {
   @tree.each_leaf(@pager, leaf => for entry in leaf { visit(entry.summary) })
   @old_tree.each_leaf(@pager, leaf => for entry in leaf { visit(entry.summary) })
 }
+
+// The clusters of both trees, in the order that they're stored.
+pub fn Store.clusters(self) -> List<Summary> {
+  var clusters = List<Summary>()
+  @each_cluster(cluster => clusters.push(cluster))
+  clusters
+}

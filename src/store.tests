@@ -11,12 +11,6 @@ import ./summary { Column }
 
 with Fs, Disk, FileInfo, FileControl = FakeDisk.new()
 
-fn Store.clusters(self) -> List<Summary> {
-  var clusters = List<Summary>()
-  @each_cluster(cluster => clusters.push(cluster))
-  clusters
-}
-
 fn saved_clusters(path: Path = "store") -> List<Summary> { open_to_read(path).clusters() }
 
 // Absorbs the baskets that the store doesn't have yet.
