@@ -194,7 +194,16 @@ fn Store.start_rebuild(edit self) {
   claim every which: Part { @amount(which) == (old self).amount(which) }
   claim @pager.width >= old @pager.width
 
-  width = widening.next_width(@tree, @pager.width, @pager)
+  @start_rebuild_at(widening.next_width(@tree, @pager.width, @pager))
+}
+
+// Raises the limit to `width`, and sets the tree aside.
+fn Store.start_rebuild_at(edit self, width: Width) {
+  proved require not @is_rebuilding() and width >= @pager.width
+
+  claim @pager.width == width
+  claim every which: Part { @amount(which) == (old self).amount(which) }
+
   proof stays_within(@tree.root, @pager.width, width)
   proof if @is_in_memory {
     height_fits(@tree.root, @pager.layout)
@@ -217,9 +226,20 @@ fn Store.finish_rebuild(edit self) {
     // Each basket is in just one of the two trees between steps, which is when they're saved.
     invariant every which: Part { @amount(which) == (old self).amount(which) }
 
-    @prepare_step()
-    @old_tree.move_last(edit @tree, @pager.width, edit @pager)
+    @step_rebuild()
   }
+}
+
+// Moves the old tree's last cluster into the new tree, or its last leaf if there's no room.
+fn Store.step_rebuild(edit self) {
+  require @is_rebuilding()
+
+  claim every which: Part { @amount(which) == (old self).amount(which) }
+  claim @pager.width == old @pager.width
+  claim before Tree.insert(_, _, limits, _) { limits.width == old @pager.width }
+
+  @prepare_step()
+  @old_tree.move_last(edit @tree, @pager.width, edit @pager)
 }
 
 // Moves on in the input without adding a basket.

@@ -184,10 +184,9 @@ test "a rebuild that merges nothing and has no leaf to spare still fits" {
 
   expect store.pager.leaves == store.pager.layout.max_leaves
   for _ in 0..3 {
-    store.old_tree = replace(edit store.tree, Tree.empty())
+    store.start_rebuild_at(0)
     while store.is_rebuilding() {
-      store.prepare_step()
-      store.old_tree.move_last(edit store.tree, 0, edit store.pager)
+      store.step_rebuild()
       store.save()
       expect_sound(baskets)
     }
@@ -353,9 +352,8 @@ test "a store from before distances were limited goes on from the middle of a re
   }
 
   store.baskets = 102
-  store.pager.widen(4)
-  store.old_tree = replace(edit store.tree, Tree.empty())
-  store.old_tree.move_last(edit store.tree, 4, edit store.pager)
+  store.start_rebuild_at(4)
+  store.step_rebuild()
   store.save()
   _ = take store
   expect open_to_read("store").is_rebuilding()
@@ -373,8 +371,7 @@ test "the segments add up to the store's baskets at each step of a rebuild" {
   store.start_rebuild()
   expect store.is_rebuilding()
   while store.is_rebuilding() {
-    store.prepare_step()
-    store.old_tree.move_last(edit store.tree, store.pager.width, edit store.pager)
+    store.step_rebuild()
     store.save()
     found = segments.of_store("store", segments.Options { count: 3, within: 400 })
     rest = found.rest else panic("some baskets are far from every group")
@@ -673,8 +670,7 @@ fn make_sprawling_store(baskets: [[Amount; 2]], steps: Size = 0, seed: u8 = 1) {
   if steps > 0 { store.start_rebuild() }
   for _ in 0..steps {
     if not store.is_rebuilding() { break }
-    store.prepare_step()
-    store.old_tree.move_last(edit store.tree, store.pager.width, edit store.pager)
+    store.step_rebuild()
   }
 
   store.save_and_settle()
@@ -733,12 +729,8 @@ test "a rebuild's old tree may be too tall for a size that has room for its leav
   baskets = scattered(50, 10_000)
   make_sprawling_store(baskets)
   var store = open_to_write("store")
-  store.pager.widen(1_000_000)
-  store.old_tree = replace(edit store.tree, Tree.empty())
-  while store.pager.leaves > 3 {
-    store.prepare_step()
-    store.old_tree.move_last(edit store.tree, store.pager.width, edit store.pager)
-  }
+  store.start_rebuild_at(1_000_000)
+  while store.pager.leaves > 3 { store.step_rebuild() }
 
   store.save()
   _ = take store
