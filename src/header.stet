@@ -137,20 +137,3 @@ pub fn take_back(path: Path, failed: io.File, was: Header, attempted: Header) {
   write(file, was, if is_second_safe { 0 } else { 1 })
   file.sync()
 }
-
-test "a header reads back" (width: Width, baskets: Size, progress: Progress, tree: Link?) {
-  planned = layout.plan(1 << 20, 3, 25) else panic("a megabyte is enough")
-  header = Header { layout: planned, width, baskets, progress, tree }
-  expect decode(encode(header)) == header
-}
-
-test "a header with any bit changed is refused, or is the same header" {
-  planned = layout.plan(1 << 20, 3, 25) else panic("a megabyte is enough")
-  header = Header { layout: planned, width: 2.5, baskets: 9, tree: Link { page: 1, checksum: 2 } }
-  for bit in 0..8 * 128 {
-    var block = encode(header)
-    is_padding = bit / 8 >= body_at + bytes.encode(header).size
-    block[bit / 8] ^= u8(1 << (bit % 8))
-    expect decode(block) == if is_padding { header } else { none }
-  }
-}

@@ -1,8 +1,14 @@
+// What the tests of several modules share.
 import io
 import random
-import ./layout { Columns, Layout }
+import ./layout { Columns, Layout, SparePercent }
+import ./node { Node }
 import ./pager { Pager }
-import ./summary { Amount, Summary, Width }
+import ./summary { Amount, Column, Summary, Width }
+
+pub fn megabyte_layout(columns: Columns, spare: SparePercent = 25) -> Layout {
+  layout.plan(1 << 20, columns, spare) else panic("a megabyte is enough")
+}
 
 // Four entries fill a page and none is spare, so a few baskets make a deep tree or a full one.
 pub fn tiny_layout(pages: Size, columns: Columns = 2) -> Layout {
@@ -13,6 +19,11 @@ pub fn tiny_layout(pages: Size, columns: Columns = 2) -> Layout {
 
 pub fn tiny_pager(pages: Size, width: Width = 1000) -> Pager {
   Pager(io.open_to_write("store"), tiny_layout(pages), width)
+}
+
+// `count` copies of a basket.
+pub fn copies(count: Int, amounts: [Int]) -> Summary {
+  Summary(count, amounts.map(x => Column { sum: i128(x) * count, squares: i128(x) * x * count }))
 }
 
 // A count and two columns' sums and squares, added up without any of the program's code.
@@ -48,4 +59,13 @@ pub fn scattered(count: Size, reach: Int, seed: u8 = 1) -> List<[Amount; 2]> {
   }
 
   baskets
+}
+
+// Each node's level and totals, from the top down.
+pub type Contents = List<(Size, List<Summary>)>
+
+pub fn contents(root: Node, pager: Pager) -> Contents {
+  var nodes: Contents = []
+  root.walk(0, pager, node => nodes.push((node.level, node.entries.map(entry => entry.summary))))
+  nodes
 }

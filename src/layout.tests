@@ -1,7 +1,8 @@
 import ./header
+import ./helpers { megabyte_layout }
 
 test "a megabyte of eight columns" {
-  some(layout) = plan(1 << 20, 8, 25) else panic("a megabyte is enough")
+  layout = megabyte_layout(8)
   expect (layout.page_bytes, layout.page_count(), layout.capacity()) == (4096, 254, 19)
   expect (layout.max_leaves, layout.leaves_for_baskets()) == (153, 143)
   expect (layout.max_tree_pages(), layout.max_step_pages()) == (180, 13)
@@ -27,7 +28,7 @@ test "the limits can be planned" {
 }
 
 test "a header is refused if a store couldn't work in its layout" {
-  some(planned) = plan(1 << 20, 8, 0) else panic("a megabyte is enough")
+  planned = megabyte_layout(8, spare: 0)
   unsound = each(
     Layout { ..planned, max_leaves: planned.max_leaves + 1 },
     Layout { ..planned, max_leaves: 2 },
@@ -49,7 +50,7 @@ test "a resized layout is the one that a new store would have" (
 }
 
 test "a layout holds trees up to its leaves, its pages and its height" {
-  some(layout) = plan(1 << 20, 8, 25) else panic("a megabyte is enough")
+  layout = megabyte_layout(8)
   most = Extent { leaves: 153, pages: 180, level: 3 }
   expect layout.can_hold(most)
   expect not layout.can_hold(
@@ -63,7 +64,7 @@ test "the least allowance for some trees holds them, and a byte less doesn't" (
   level: u8,
   spare: SparePercent,
 ) {
-  some(layout) = plan(1 << 20, 8, 25) else panic("a megabyte is enough")
+  layout = megabyte_layout(8)
   extent = Extent { leaves, pages, level: 1 + level % 6 }
   least = layout.least_to_hold(extent, spare)
   expect layout.resized(least, spare)?.can_hold(extent) == true
@@ -71,6 +72,6 @@ test "the least allowance for some trees holds them, and a byte less doesn't" (
 }
 
 test "some trees need more than the largest allowance" {
-  some(layout) = plan(1 << 20, 8, 25) else panic("a megabyte is enough")
+  layout = megabyte_layout(8)
   expect layout.least_to_hold(Extent { leaves: 1 << 30, pages: 1 << 30, level: 1 }, 90) > 1 << 44
 }

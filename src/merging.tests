@@ -1,7 +1,8 @@
 import random
+import ./helpers { copies }
 import ./model
 import ./sampling { starting_groups }
-import ./segment_model { copies, random_clusters }
+import ./segment_model { random_clusters }
 
 // Each group's size and first sum, once clusters of these sizes and centers are merged.
 fn merged(clusters: [(Int, Int)], count: GroupCount) -> List<(Int, i128)> {

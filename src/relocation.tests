@@ -1,5 +1,5 @@
 import system { FakeDisk }
-import ./helpers { scattered, tiny_pager }
+import ./helpers { contents, scattered, tiny_pager }
 import ./node { Limits }
 import ./summary { Summary }
 
@@ -23,25 +23,16 @@ fn pages(root: Link, pager: Pager) -> List<u32> {
   usage.pages
 }
 
-// Each node's level and totals, from the top down.
-fn contents(root: Link, pager: Pager) -> List<(Size, List<Summary>)> {
-  var nodes = List<(Size, List<Summary>)>()
-  pager.read(root).walk(0, pager, node => {
-    nodes.push((node.level, node.entries.map(entry => entry.summary)))
-  })
-
-  nodes
-}
-
 test "a tree is moved to within the layout, and both links then lead to the same nodes" {
   root = saved_tree(each(25..=41))
   var pager = tiny_pager(40, 0)
-  before = contents(root, pager)
+  before = contents(pager.read(root), pager)
   pager.set_used(pages(root, pager).filter(page => page < 40), 0)
 
   moved = move(root, edit pager)
   expect pages(moved, pager).all(page => page < 40)
-  expect contents(moved, pager) == before and contents(root, pager) == before
+  expect contents(pager.read(moved), pager) == before
+    and contents(pager.read(root), pager) == before
 }
 
 test "a tree that's within the layout isn't written" {
@@ -55,10 +46,10 @@ test "a tree that's within the layout isn't written" {
 test "with too few free pages for the whole tree, they're all used for a part of it" {
   (root, free) = (saved_tree(40), each(0..10))
   var pager = tiny_pager(40, 0)
-  before = contents(root, pager)
+  before = contents(pager.read(root), pager)
   pager.set_used(List.filled_by(40 - free, page => u32(page)), 0)
 
   moved = move(root, edit pager)
   expect pages(moved, pager).count(page => page < 40) == free
-  expect contents(moved, pager) == before
+  expect contents(pager.read(moved), pager) == before
 }

@@ -1,6 +1,7 @@
 import random
+import ./helpers { copies }
 import ./model
-import ./segment_model { copies }
+import ./segment_model
 
 test "groups start with the largest cluster, and then the lowest center, column by column" {
   ranked = [copies(3, [9, 9]), copies(2, [-10, 7]), copies(2, [-9, 2]), copies(2, [-9, 10])]

@@ -2,8 +2,9 @@
 // program, and works out every cost again for each merge.
 import big { Integer }
 import random
+import ./helpers { copies }
 import ./model { Group }
-import ./summary { Column, Summary, Width }
+import ./summary { Summary, Width }
 
 data Fraction { above: Integer, below: Integer }
 
@@ -121,11 +122,6 @@ pub fn segments(
 
   ranked.sort_with((a, b) => outranks(a, b))
   (ranked, total(clusters.filter(cluster => destination(cluster, merged, within) is none)))
-}
-
-// `count` copies of a basket.
-pub fn copies(count: Int, amounts: [Int]) -> Summary {
-  Summary(count, amounts.map(x => Column { sum: i128(x) * count, squares: i128(x) * x * count }))
 }
 
 // Up to a dozen clusters of two columns. They're on a small grid, so that ties are common, and it's

@@ -1,7 +1,7 @@
 import random
-import ./helpers { totals_of_clusters }
+import ./helpers { copies, totals_of_clusters }
 import ./model
-import ./segment_model { copies, random_clusters }
+import ./segment_model { random_clusters }
 
 fn sizes(segments: Segments) -> (List<Int>, Int) {
   (segments.ranked.map(segment => Int(segment.count)), segments.rest?.count else 0)

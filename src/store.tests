@@ -1,7 +1,10 @@
 import random
 import system { FakeDisk }
 import tasks
-import ./helpers { scattered, tiny_layout, totals_of_baskets, totals_of_clusters }
+import ./helpers {
+  Contents, contents, megabyte_layout, scattered, tiny_layout, totals_of_baskets,
+  totals_of_clusters,
+}
 import ./layout { block_bytes }
 import ./model { Group }
 import ./node { Entry, Node }
@@ -305,7 +308,7 @@ test "each basket, and each cluster that a rebuild moves, goes where the model s
 
 test "a rebuild joins the clusters that the new limit allows" {
   // One leaf of pairs that are 3 apart, with 1,000 from one pair to the next.
-  create("store", layout.plan(1 << 20, 2, 25) else panic("a megabyte is enough"), 0)
+  create("store", megabyte_layout(2), 0)
   var store = open_to_write("store")
   for at in 0..40 {
     store.absorb([i32(at / 2 * 1000), i32(at % 2 * 3)], Progress {})
@@ -327,7 +330,7 @@ test "a rebuild joins the clusters that the new limit allows" {
 
 test "a rebuild only joins two clusters if their centers are within the new limit" {
   // The two pairs set the new limit at 10. The other two would be about 2 wide together.
-  create("store", layout.plan(1 << 20, 2, 25) else panic("a megabyte is enough"), 0)
+  create("store", megabyte_layout(2), 0)
   var store = open_to_write("store")
   (distance, big_comes_first) = (each(10, 11), each(true, false))
   (big, small) = (List.filled(100, Amount(0)), List.filled(2, Amount(distance)))
@@ -627,17 +630,10 @@ fn resize_to(pages: Size) { resize("store", tiny_layout(pages).allowance, 0) }
 
 fn saved_header() -> Header { header.read(io.open("store")).0 }
 
-// All that a resize has to leave alone: each node's level and totals in order, and the header apart
-// from its layout and links.
-fn contents() -> (List<(Size, List<Summary>)>, Header) {
+// All that a resize has to leave alone: both trees, and the header apart from its layout and links.
+fn saved_contents() -> (Contents, Header) {
   store = open_to_read("store")
-  var nodes = List<(Size, List<Summary>)>()
-  for tree in [store.tree, store.old_tree] {
-    tree.root.walk(0, store.pager, node => {
-      nodes.push((node.level, node.entries.map(entry => entry.summary)))
-    })
-  }
-
+  nodes = contents(store.tree.root, store.pager) + contents(store.old_tree.root, store.pager)
   (nodes, Header { ..saved_header(), layout: tiny_layout(13), tree: none, old_tree: none })
 }
 
@@ -684,7 +680,7 @@ test "a store is resized just if its trees fit, keeps its contents, and goes on 
 ) {
   baskets = scattered(120, 10_000, seed)
   make_sprawling_store(baskets[..count % 60], steps % 64, seed)
-  (bytes, before, least) = (Fs.files["store"], contents(), least_pages())
+  (bytes, before, least) = (Fs.files["store"], saved_contents(), least_pages())
   if least > 13 {
     needed = tiny_layout(least).allowance
     expect resize_to(least - 1) fails TooFull { least: needed }
@@ -693,7 +689,7 @@ test "a store is resized just if its trees fit, keeps its contents, and goes on 
 
   pages = least + if extra_pages % 2 == 0 { 0 } else { Int(extra_pages) }
   resize_to(pages)
-  expect saved_header().layout == tiny_layout(pages) and contents() == before
+  expect saved_header().layout == tiny_layout(pages) and saved_contents() == before
   expect_sound(baskets)
 
   resized = Fs.files["store"]
@@ -823,17 +819,17 @@ test "a resize that's stopped at any write leaves the old size or the new, and c
       :with_little_spare => make_thin_store(baskets)
     }
 
-    (before, pages) = (contents(), if resizing is :larger { 400 } else { least_pages() })
+    (before, pages) = (saved_contents(), if resizing is :larger { 400 } else { least_pages() })
     if not is_interrupted(fault, changes, () => resize_to(pages)) { break }
 
     found = saved_header()
-    expect [tiny_layout(200), tiny_layout(pages)].has(found.layout) and contents() == before
+    expect [tiny_layout(200), tiny_layout(pages)].has(found.layout) and saved_contents() == before
     expect_sound(baskets)
     if (found.old_tree else found.tree) is some(root) { roots.add(root.checksum) }
 
     resize_to(pages)
     Disk.restart(changes)
-    expect saved_header().layout == tiny_layout(pages) and contents() == before
+    expect saved_header().layout == tiny_layout(pages) and saved_contents() == before
     expect_sound(baskets)
     changes += 1
   }
@@ -849,7 +845,7 @@ test "a resize that fails at any call leaves the store as it was" {
   while calls < 150 {
     io.remove("store")
     make_sprawling_store(baskets)
-    before = contents()
+    before = saved_contents()
     Fs.failing_calls = [calls]
     var expected = tiny_layout(pages)
     resize_to(pages) catch io.Error(_) {
@@ -859,7 +855,7 @@ test "a resize that fails at any call leaves the store as it was" {
 
     Fs.failing_calls = []
     if loses_power { Disk.restart(calls) }
-    expect saved_header().layout == expected and contents() == before
+    expect saved_header().layout == expected and saved_contents() == before
     expect_sound(baskets)
     calls += 1
   }

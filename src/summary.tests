@@ -1,3 +1,5 @@
+import ./helpers { copies }
+
 type Pair = [i8; 2]
 
 fn summarize(first: [Amount], rest: [List<Amount>]) -> Summary {
@@ -7,11 +9,6 @@ fn summarize(first: [Amount], rest: [List<Amount>]) -> Summary {
 }
 
 fn amounts(pair: Pair) -> List<Amount> { [pair[0], pair[1]] }
-
-// `count` copies of a basket with one column.
-fn copies(count: Count, amount: Amount) -> Summary {
-  Summary(count, [Column { sum: i128(amount) * count, squares: i128(amount) * amount * count }])
-}
 
 test "a summary has the count, sums and squares of its baskets" {
   total = summarize([1, -2], [[3, 4], [5, 1]])
@@ -36,9 +33,9 @@ test "groups rank by size, then by center, and only then by their squares" {
 }
 
 test "centers that print alike, and are one float, are still ranked exactly" {
-  var lower = copies(1 << 47, 2_000_000_000), higher = copies(1 << 47, 2_000_000_000)
-  lower.add(copies(1, -1))
-  higher.add(copies(1, 0))
+  var lower = copies(1 << 47, [2_000_000_000]), higher = copies(1 << 47, [2_000_000_000])
+  lower.add(copies(1, [-1]))
+  higher.add(copies(1, [0]))
   expect lower.outranks(higher) and not higher.outranks(lower)
 }
 
@@ -90,21 +87,21 @@ test "a width that's halfway between two thousandths goes to the even one" {
     (511, 2_000_000_001, Width(125_000_000.062)),
   )
 
-  var group = copies(count, 0)
-  group.add(copies(1, Amount(distance)))
+  var group = copies(count, [0])
+  group.add(copies(1, [Amount(distance)]))
   expect group.width() == width
 }
 
 test "baskets that are alike have a width of 0, and the largest group's is exact" {
-  expect copies(each(1, max_count), -2147483648).width() == 0
-  var group = copies(1 << 47, -2147483648)
-  group.add(copies(1 << 47, 2147483647))
+  expect copies(each(1, max_count), [-2147483648]).width() == 0
+  var group = copies(1 << 47, [-2147483648])
+  group.add(copies(1 << 47, [2147483647]))
   expect group.width() == 3_037_000_499.269
   expect Summary(2, [Column { sum: 10, squares: 49 }]).width() is none
 }
 
 test "the test is exact for numbers that overflow 128 bits" {
-  (low, high) = (copies(1 << 47, -2147483648), copies(1 << 47, 2147483647))
+  (low, high) = (copies(1 << 47, [-2147483648]), copies(1 << 47, [2147483647]))
   expect low.fits_with_quickly(high, 1) is none
 
   // Half of the pairs are 2^32 - 1 apart, so the width is about that over the root of two.
