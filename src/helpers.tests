@@ -2,9 +2,10 @@
 import io
 import random
 import ./layout { Columns, Layout, SparePercent }
-import ./node { Node }
+import ./node { Limits, Node }
 import ./pager { Pager }
 import ./summary { Amount, Column, Summary, Width }
+import ./tree { Tree }
 
 pub fn megabyte_layout(columns: Columns, spare: SparePercent = 25) -> Layout {
   layout.plan(1 << 20, columns, spare) else panic("a megabyte is enough")
@@ -59,6 +60,12 @@ pub fn scattered(count: Size, reach: Int, seed: u8 = 1) -> List<[Amount; 2]> {
   }
 
   baskets
+}
+
+// Adds a basket within the pager's width limit. Returns false if the layout has no leaf for it.
+pub fn add_basket(edit tree: Tree, basket: [Amount; 2], edit pager: Pager) -> Bool {
+  limits = Limits { width: pager.width, leaves: pager.layout.max_leaves }
+  tree.insert(Summary.of_basket(basket), limits, edit pager)
 }
 
 // Each node's level and totals, from the top down.

@@ -1,7 +1,5 @@
 import system { FakeDisk }
-import ./helpers { contents, scattered, tiny_pager }
-import ./node { Limits }
-import ./summary { Summary }
+import ./helpers { add_basket, contents, scattered, tiny_pager }
 
 with Fs, Disk, FileInfo, FileControl = FakeDisk.new()
 
@@ -9,10 +7,7 @@ with Fs, Disk, FileInfo, FileControl = FakeDisk.new()
 fn saved_tree(first_page: Size) -> Link {
   var pager = tiny_pager(200, 0), tree = Tree.empty()
   pager.set_used(List.filled_by(first_page, page => u32(page)), 0)
-  for basket in scattered(24, 1000) {
-    expect tree.insert(Summary.of_basket(basket), Limits { width: 0, leaves: 100 }, edit pager)
-  }
-
+  for basket in scattered(24, 1000) { expect add_basket(edit tree, basket, edit pager) }
   expect tree.root.level == 2
   tree.save(edit pager) else panic("the tree isn't empty")
 }

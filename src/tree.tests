@@ -1,12 +1,8 @@
 import system { FakeDisk }
-import ./helpers { scattered, tiny_pager, totals_of_baskets, totals_of_clusters }
+import ./helpers { add_basket, scattered, tiny_pager, totals_of_baskets, totals_of_clusters }
 import ./summary { Amount, Width }
 
 with Fs, Disk, FileInfo, FileControl = FakeDisk.new()
-
-fn Tree.add(edit self, basket: [Amount; 2], width: Width, edit pager: Pager) -> Bool {
-  @insert(Summary.of_basket(basket), Limits { width, leaves: pager.layout.max_leaves }, edit pager)
-}
 
 fn Tree.clusters(self, pager: Pager) -> List<Summary> {
   var clusters = List<Summary>()
@@ -16,8 +12,8 @@ fn Tree.clusters(self, pager: Pager) -> List<Summary> {
 
 // The count and the first column's sum of each cluster, after adding baskets along a line.
 fn clusters_of(amounts: [Amount], width: Width) -> List<(Int, i128)> {
-  var pager = tiny_pager(100), tree = Tree.empty()
-  for amount in amounts { expect tree.add([amount, 0], width, edit pager) }
+  var pager = tiny_pager(100, width), tree = Tree.empty()
+  for amount in amounts { expect add_basket(edit tree, [amount, 0], edit pager) }
   tree.clusters(pager).map(cluster => (Int(cluster.count), cluster.columns[0].sum)).sorted()
 }
 
@@ -72,9 +68,9 @@ fn nearest_candidate(node: Node, amount: Amount) -> Summary {
 }
 
 test "in a deep tree, a basket joins the nearest cluster of the leaf that it reaches" {
-  var pager = tiny_pager(200), tree = Tree.empty(), expected = List<(Int, i128)>()
+  var pager = tiny_pager(200, 1), tree = Tree.empty(), expected = List<(Int, i128)>()
   for at in 0..60 {
-    expect tree.add([i32(at * 1000), 0], 1, edit pager)
+    expect add_basket(edit tree, [i32(at * 1000), 0], edit pager)
     expected.push((1, at * 1000))
   }
 
@@ -86,7 +82,7 @@ test "in a deep tree, a basket joins the nearest cluster of the leaf that it rea
       expected.push((1, amount))
     }
 
-    expect tree.add([amount, 0], 1, edit pager)
+    expect add_basket(edit tree, [amount, 0], edit pager)
   }
 
   found = tree.clusters(pager).map(cluster => (Int(cluster.count), cluster.columns[0].sum))
@@ -99,10 +95,10 @@ test "a tree keeps its totals and its shape, whenever it's saved and read back" 
   width: u8,
   saves_every: u8,
 ) {
-  var pager = tiny_pager(2000), tree = Tree.empty()
+  var pager = tiny_pager(2000, Width(width)), tree = Tree.empty()
   baskets = scattered(100, 500, seed)
   for at, basket in baskets {
-    expect tree.add(basket, Width(width), edit pager)
+    expect add_basket(edit tree, basket, edit pager)
     if at % (Int(saves_every) + 1) == 0 {
       tree = Tree.open(tree.save(edit pager), pager)
       pager.note_saved()
@@ -122,20 +118,20 @@ test "a tree keeps its totals and its shape, whenever it's saved and read back" 
 }
 
 test "a full tree refuses a new cluster, and still lets a basket join one" {
-  var pager = tiny_pager(20), tree = Tree.empty(), amount: Amount = 0
-  while tree.add([amount, 0], 0, edit pager) { amount += 1 }
+  var pager = tiny_pager(20, 0), tree = Tree.empty(), amount: Amount = 0
+  while add_basket(edit tree, [amount, 0], edit pager) { amount += 1 }
   expect pager.leaves == pager.layout.max_leaves
   expect tree.clusters(pager).size == amount
-  expect tree.add([0, 0], 0, edit pager)
+  expect add_basket(edit tree, [0, 0], edit pager)
 }
 
 test "a page that doesn't add up to its parent's entry is damage" {
-  var pager = tiny_pager(20)
+  var pager = tiny_pager(20, 0)
   leaf = pager.write(Node { level: 0, entries: [Entry.of_cluster(Summary.of_basket([1, 2]))] })
   entry = Entry.of_page(Summary.of_basket([1, 3]), leaf)
   var tree = Tree.open(pager.write(Node { level: 1, entries: [entry] }), pager)
   expect tree.clusters(pager) fails :bad_page(0)
-  expect tree.add([0, 0], 0, edit pager) fails :bad_page(0)
+  expect add_basket(edit tree, [0, 0], edit pager) fails :bad_page(0)
 }
 
 test "a page with more baskets than a store can count is damage" {

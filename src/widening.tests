@@ -1,8 +1,8 @@
 import system { FakeDisk }
-import ./helpers { scattered, tiny_pager }
+import ./helpers { add_basket, scattered, tiny_pager }
 import ./model { Group }
 import ./nearness
-import ./node { Limits, Node }
+import ./node { Node }
 import ./summary { Amount, Summary }
 
 with Fs, Disk, FileInfo, FileControl = FakeDisk.new()
@@ -30,10 +30,9 @@ test "it does that for half of the leaves, leaving out those of one cluster" {
 }
 
 test "it allows for the distance between two clusters, if that's more than their joined width" {
-  var pager = tiny_pager(100), tree = Tree.empty()
-  limits = Limits { width: 0, leaves: pager.layout.max_leaves }
+  var pager = tiny_pager(100, 0), tree = Tree.empty()
   for basket in List.filled(100, [Amount(0), 0]) + [[30, 40]] {
-    expect tree.insert(Summary.of_basket(basket), limits, edit pager)
+    expect add_basket(edit tree, basket, edit pager)
   }
 
   expect next_width(tree, 0, pager) == 50  // Together they'd be about 7 wide.
@@ -71,11 +70,8 @@ test "it's the least width that does, to within a thousandth, for clusters of an
   seed: u8,
   first_width: u8,
 ) {
-  var pager = tiny_pager(400), tree = Tree.empty(), leaves = List<List<Group>>()
-  limits = Limits { width: Width(first_width), leaves: pager.layout.max_leaves }
-  for basket in scattered(120, 1500, seed) {
-    expect tree.insert(Summary.of_basket(basket), limits, edit pager)
-  }
+  var pager = tiny_pager(400, Width(first_width)), tree = Tree.empty(), leaves = List<List<Group>>()
+  for basket in scattered(120, 1500, seed) { expect add_basket(edit tree, basket, edit pager) }
 
   tree.each_leaf(pager, leaf => leaves.push(leaf.map(entry => model.of_summary(entry.summary))))
   width = next_width(tree, 0, pager)
