@@ -1,52 +1,14 @@
 // These tests run the real main on a simulated machine.
-import random
 import tasks
 import server/scenarios {
-  CommandResult, check_all_or_nothing, check_concurrent, power_loss, read_file_bytes, remove_file,
-  run_command, start_command, write_file,
+  CommandResult, check_concurrent, power_loss, read_file_bytes, remove_file, run_command,
+  start_command, write_file,
 }
-import ./helpers { scattered }
 
-fn with_tool(scene: fn()) { scenarios.run(main, autostart: false, scene) }
+pub fn with_tool(scene: fn()) { scenarios.run(main, autostart: false, scene) }
 
-fn refusal(message: Str) -> CommandResult {
+pub fn refusal(message: Str) -> CommandResult {
   CommandResult { exit_code: 1, stderr: "clusters: {message}\n" }
-}
-
-test "a new store is empty" with scenarios {
-  with_tool(() => {
-    expect run_command("create s --columns 8 --size 1M --width 2.5") == CommandResult {}
-    expect run_command("show s") == CommandResult {}
-    expect run_command("status s").stdout == """
-      columns: 8
-      baskets: 0
-      clusters: 0
-      width limit: 2.500
-      rebuilds: 0
-      leaves: 0 of 143
-      bytes: 8192 of 1048576
-      batch: 1
-      lines read: 0
-
-      """
-  })
-}
-
-test "a store that can't be made is refused" with scenarios {
-  with_tool(() => {
-    (options, message) = each(
-      ("--columns 2 --size 10K", "--size has to be at least 64K"),
-      ("--columns 2 --size 17T", "--size has to be at most 16T"),
-      ("--columns 2 --size big", "--size has to be a size"),
-      ("--columns 0 --size 1M", "--columns"),
-      ("--columns 2 --size 1M --width -1", "--width"),
-      ("--columns 2 --size 1M --spare 91", "--spare"),
-    )
-
-    result = run_command("create s {options}")
-    expect result.exit_code == 2 and result.stderr.contains(message)
-    expect read_file_bytes("s") is none
-  })
 }
 
 test "a file that's missing or isn't a store is reported" with scenarios {
@@ -60,66 +22,15 @@ test "a file that's missing or isn't a store is reported" with scenarios {
 }
 
 // Runs the scene with an empty store called s, for baskets of two amounts.
-fn with_store(scene: fn()) {
+pub fn with_store(scene: fn()) {
   with_tool(() => {
     expect run_command("create s --columns 2 --size 64K --width 3") == CommandResult {}
     scene()
   })
 }
 
-fn printed(text: Str) -> CommandResult { CommandResult { stdout: text } }
-fn sums() -> Text { run_command("show s --sums").stdout }
-
-test "the clusters are printed, the largest first" with scenarios {
-  with_store(() => {
-    write_file("in", "# milk,beer\r\n0,12\r\n2,0\n\n3,-1\n3,0\n")
-    expect run_command("absorb s in") == printed("absorbed 4 baskets, 4 in all\n")
-    expect run_command("show s") == printed("3,2.667,-0.333\n1,0.000,12.000\n")
-    expect sums() == "3,8,-1,22,1\n1,0,12,0,144\n"
-  })
-}
-
-test "clusters of one size are printed by their centers, with or without --sums" with scenarios {
-  with_tool(() => {
-    expect run_command("create s --columns 1 --size 1M") == CommandResult {}
-    input = each("2\n2\n5\n5\n10\n10\n", "#cents\n10\n10\n5\n5\n2\n2\n")
-    expect run_command("absorb s", input: input).exit_code == 0
-    expect run_command("show s") == printed("2,2.000\n2,5.000\n2,10.000\n")
-    expect sums() == "2,4,8\n2,10,50\n2,20,200\n"
-  })
-}
-
-// Enough baskets to fill a few leaves, on a grid that's small enough for many clusters to tie.
-test "each line of show is about the same cluster as with --sums, and they're in rank order" (
-  seed: u64,
-) with scenarios {
-  var rng = random.new(seed)
-  (width, reach) = ([0, 2, 5][rng.below(3)], [3, 12, 200][rng.below(3)])
-  baskets = scattered(1 + rng.below(200), reach, u8(rng.below(256)))
-  with_tool(() => {
-    expect run_command("create s --columns 2 --size 1M --width {width}") == CommandResult {}
-    write_file("in", baskets.map(basket => "{basket[0]},{basket[1]}\n").join(""))
-    expect run_command("absorb s in").exit_code == 0
-
-    (centers, totals) = (numbers(run_command("show s").stdout), numbers(sums()))
-    expect centers.size == totals.size
-    for at, total in totals {
-      expect centers[at][0] == total[0]
-      for column in 1..=2 {
-        expect (centers[at][column] - total[column] / total[0]).abs() < 0.00051
-      }
-    }
-
-    expect totals
-      .map(row => [-row[0], row[1] / row[0], row[2] / row[0], row[3], row[4]])
-      .is_sorted()
-  })
-}
-
-fn numbers(output: Str) -> List<List<F64>> {
-  output.lines()
-    .map(line => line.split(',').map(cell => cell.to_float() else panic("it's a number")))
-}
+pub fn printed(text: Str) -> CommandResult { CommandResult { stdout: text } }
+pub fn sums() -> Text { run_command("show s --sums").stdout }
 
 test "a basket joins a big cluster from as far as the limit, and no farther" with scenarios {
   with_tool(() => {
@@ -270,7 +181,7 @@ test "an invalid line stops the run, which resumes once it's mended or skipped" 
   })
 }
 
-fn bad_amount(line: Int, column: Int) -> Text {
+pub fn bad_amount(line: Int, column: Int) -> Text {
   "line {line}: column {column} isn't a whole number from -2147483648 to 2147483647"
 }
 
@@ -303,9 +214,9 @@ test "a line that may be cut short waits for its newline" with scenarios {
   })
 }
 
-const longest_line = 1_048_576
+pub const longest_line = 1_048_576
 
-fn too_long(number: Int) -> Text { "line {number}: it's too long, at more than 1048576 bytes" }
+pub fn too_long(number: Int) -> Text { "line {number}: it's too long, at more than 1048576 bytes" }
 
 test "a line is refused as soon as it's too long, without waiting for its newline" with scenarios {
   with_store(() => {
@@ -332,7 +243,7 @@ fn Line.padded(self, size: Size) -> Text {
   @start + " ".repeat(size - @start.size - @end.size) + @end
 }
 
-fn lines_read() -> Int? {
+pub fn lines_read() -> Int? {
   (try run_command("status s").stdout.cut_text("lines read: ").1).trim().to_int()
 }
 
@@ -510,9 +421,9 @@ test "absorb makes no store, and leaves one alone if the input is missing" with 
 }
 
 // Baskets with this many columns fill a page sixteen at a time.
-const wide_store = "create s --columns 10 --size 120K"
+pub const wide_store = "create s --columns 10 --size 120K"
 
-fn wide_baskets(count: Size) -> Text {
+pub fn wide_baskets(count: Size) -> Text {
   List.filled_by(count, at => "{at * at % 1009},{at * 37 % 101},0,0,0,0,0,0,0,{at}\n").join("")
 }
 
@@ -546,10 +457,6 @@ test "after a run has ended and the power is cut, the header's second copy has i
   })
 }
 
-test "a store is made whole or not at all" with scenarios {
-  with_tool(() => check_all_or_nothing(wide_store, reads: ["status s"]))
-}
-
 table Concurrent | arguments: Str {
   absorb         | "absorb s first"
   absorb_next    | "absorb s second --batch 2"
@@ -575,7 +482,7 @@ test "two commands at once act as if one ran after the other" with scenarios {
 }
 
 // Runs the scene with a store called shop, which has 19 baskets in eight clusters.
-fn with_shop(scene: fn()) {
+pub fn with_shop(scene: fn()) {
   with_tool(() => {
     expect run_command("create shop --columns 2 --size 1M") == CommandResult {}
     input = "900,0\n11,4\n"
@@ -686,7 +593,7 @@ test "segments sees the latest save of a run that's still going" with scenarios 
 }
 
 // Runs the scene with a file called segments.csv, and an empty store s with as many columns.
-fn with_segments(scene: fn()) {
+pub fn with_segments(scene: fn()) {
   with_store(() => {
     write_file(
       "segments.csv",
@@ -861,149 +768,5 @@ test "label treats long lines as absorb does" with scenarios {
     size = each(longest_line, longest_line + 1, longest_line + 200_000)
     line = each(Line.late_basket, :blank).padded(size)
     expect_read_as_by_absorb("1,1\n" + line + each("", "\n1,1\nx\n"), each(true, false))
-  })
-}
-
-test "a store is made larger and smaller, and its input goes on from where it was" with scenarios {
-  with_tool(() => {
-    expect run_command("create shop --columns 2 --size 1M --width 3 --spare 10") == CommandResult {}
-    expect run_command("resize shop --size 4M") == CommandResult {}
-    expect run_command("status shop") == printed("""
-      columns: 2
-      baskets: 0
-      clusters: 0
-      width limit: 3.000
-      rebuilds: 0
-      leaves: 0 of 679
-      bytes: 8192 of 4194304
-      batch: 1
-      lines read: 0
-
-      """)
-    expect run_command("absorb shop", input: "1,1\n2,1\n50,0\n")
-      == printed("absorbed 3 baskets, 3 in all\n")
-
-    refused = run_command("resize shop --size 32K")
-    expect refused.exit_code == 2 and refused.stdout == "" and refused.stderr.contains("64K")
-    expect run_command("resize shop --size 500K --spare 50") == CommandResult {}
-    expect run_command("absorb shop", input: "1,1\n2,1\n50,0\n51,2\n1,2\n")
-      == printed("absorbed 2 baskets, 5 in all\n")
-    expect run_command("show shop --sums") == printed("3,4,4,6,6\n2,101,2,5101,4\n")
-  })
-}
-
-test "resize takes and refuses its options as create does, and gives the same store"
-    with scenarios {
-  with_tool(() => {
-    columns = each(2, 100)
-    options = each(
-      "--size 64K",
-      "--size 65535",
-      "--size 64K --spare 90",
-      "--size 1000001 --spare 0",
-      "--size 16T",
-      "--size 17T",
-      "--size big",
-      "--size 1M --spare 91",
-      "--spare 10",
-    )
-
-    expect run_command("create s --columns {columns} --size 2M --spare 10") == CommandResult {}
-    before = read_file_bytes("s")
-    made = run_command("create t --columns {columns} {options}")
-    resized = run_command("resize s {options}")
-    expect resized == CommandResult { ..made, stderr: made.stderr.replace("create", "resize") }
-    expect read_file_bytes("s") == (read_file_bytes("t") else before)
-  })
-}
-
-test "resize makes no store, and leaves another file alone" with scenarios {
-  with_tool(() => {
-    write_file("notes", "hello")
-    expect run_command("resize x --size 1M") == refusal("\"x\": no such file or folder")
-    expect run_command("resize notes --size 1M")
-      == refusal("it isn't a store, or its header is damaged")
-    expect read_file_bytes("x") is none and read_file_bytes("notes") == "hello".bytes
-  })
-}
-
-test "resize is refused while absorb runs, and a stopped absorb resumes after it" with scenarios {
-  with_store(() => {
-    process = start_command("absorb s --batch 7")
-    process.type_text("1,1\n")
-    _ = tasks.sleep(2s)
-    before = read_file_bytes("s")
-    expect run_command("resize s --size 1M")
-      == refusal("another run is adding baskets to the store")
-    expect read_file_bytes("s") == before
-
-    process.signal(:kill)
-    expect run_command("resize s --size 1M") == CommandResult {}
-    expect run_command("status s").stdout
-      .ends_with("1048576\nbatch: 7, unfinished\nlines read: 1\n")
-    expect run_command("absorb s --batch 7", input: "1,1\n1,2\n")
-      == printed("absorbed 1 basket, 2 in all\n")
-  })
-}
-
-// Runs the scene with a store called s, whose second save has left its pages beyond 200K.
-fn with_sprawling_store(scene: fn()) {
-  with_tool(() => {
-    expect run_command("create s --columns 10 --size 1M") == CommandResult {}
-    for batch in 1..=2 {
-      expect run_command("absorb s --batch {batch}", input: wide_baskets(260)).exit_code == 0
-    }
-
-    expect read_file_bytes("s") is some(bytes) and bytes.size > 200 * 1024
-    scene()
-  })
-}
-
-test "a size that the clusters don't fit is refused, with the least that they do" with scenarios {
-  with_sprawling_store(() => {
-    (bytes, before) = (read_file_bytes("s"), sums())
-    expect run_command("resize s --size 104K --spare 0")
-      == refusal("the clusters don't fit. With this --spare, they need at least 200K")
-    expect run_command("resize s --size 199K --spare 0").exit_code == 1
-    expect run_command("resize s --size 1M --spare 90").exit_code == 1
-    expect read_file_bytes("s") == bytes
-
-    expect run_command("resize s --size 200K --spare 0") == CommandResult {}
-    expect sums() == before
-    expect read_file_bytes("s") is some(cut) and cut.size <= 200 * 1024
-  })
-}
-
-test "a store is made larger or not at all" with scenarios {
-  with_shop(() => {
-    check_all_or_nothing("resize shop --size 4M", reads: ["status shop", "show shop --sums"])
-  })
-}
-
-test "whatever fails, a store that's made smaller keeps its clusters and stays within its size"
-    with scenarios {
-  set_time_limit(120s)
-  with_sprawling_store(() => {
-    before = sums()
-    simulate(() => { _ = run_command("resize s --size 200K --spare 0") })
-    status = run_command("status s").stdout
-    size = if status.contains(" of 1048576\n") { 1 << 20 } else { 204_800 }
-    expect status.contains(" of {size}\n") and sums() == before
-    expect read_file_bytes("s") is some(bytes) and bytes.size <= size
-
-    expect run_command("resize s --size 200K --spare 0") == CommandResult {}
-    power_loss()
-    expect run_command("status s").stdout.contains(" of 204800\n") and sums() == before
-  })
-}
-
-test "a resize and another command at once act as if one ran after the other" with scenarios {
-  set_time_limit(120s)
-  with_sprawling_store(() => {
-    write_file("in", "1,1,0,0,0,0,0,0,0,1\n")
-    other = each("absorb s in --batch 3", "show s --sums", "resize s --size 300K")
-    shrink = "resize s --size 200K --spare 0"
-    (first, second) = each((shrink, other), (other, shrink))
-    check_concurrent(first, second, reads: ["show s --sums", "status s"], busy: ["another run"])
   })
 }
