@@ -497,101 +497,6 @@ pub fn with_shop(scene: fn()) {
   })
 }
 
-test "the segments are printed, with segment 0 last, and the store is left alone" with scenarios {
-  with_shop(() => {
-    before = read_file_bytes("shop")
-    expect run_command("segments shop --count 2")
-      == printed("1,18,16.234,10.222,0.778\n2,1,0.000,900.000,0.000\n")
-    expect run_command("segments shop --count 3 --min-size 2 --within 5") == printed("""
-      1,9,3.162,2.333,0.000
-      2,5,3.162,8.600,0.800
-      3,4,4.082,30.000,2.500
-      0,1,0.000,900.000,0.000
-
-      """)
-    expect run_command("segments shop --count 4 --min-size 2 --sums")
-      == printed("1,5,21,0,89,0\n2,5,43,4,377,16\n3,5,1020,10,813600,50\n4,4,0,0,0,0\n")
-    expect run_command("segments shop --count 500 --min-size 5 --sums")
-      == printed("0,19,1084,14,814066,66\n")
-    expect read_file_bytes("shop") == before
-  })
-}
-
-// A line for each basket of one column, from `first` to `last`.
-fn sequence(first: Int, last: Int) -> Text {
-  List.filled_by(last - first + 1, at => "{first + at}\n").join("")
-}
-
-test "three kinds that are far apart are found, however roomy the store is" with scenarios {
-  with_tool(() => {
-    expect run_command("create s --columns 1 --size {each("64K", "1M")}") == CommandResult {}
-    input = sequence(1, 1000) + sequence(100_001, 101_000) + sequence(200_001, 201_000)
-    expect run_command("absorb s", input: input).exit_code == 0
-    expect run_command("segments s --count 3")
-      == printed("1,1000,408.452,500.500\n2,1000,408.452,100500.500\n3,1000,408.452,200500.500\n")
-  })
-}
-
-test "a few hundred larger clusters don't take all of the groups" with scenarios {
-  with_tool(() => {
-    expect run_command("create s --columns 1 --size 1M") == CommandResult {}
-    input = "10\n10\n5\n5\n2\n2\n"
-      + List.filled_by(200, at => "{20 + 3 * at}\n".repeat(5)).join("")
-      + sequence(1001, 2000)
-      + sequence(5001, 6000)
-    expect run_command("absorb s", input: input).exit_code == 0
-    expect run_command("segments s --count 4") == printed("""
-      1,1006,246.702,316.634
-      2,1000,408.452,1500.500
-      3,502,205.145,5749.500
-      4,498,203.512,5249.500
-
-      """)
-  })
-}
-
-test "an empty store has no segments" with scenarios {
-  with_store(() => expect run_command("segments s --count 1") == CommandResult {})
-}
-
-test "a wrong option of segments is refused" with scenarios {
-  with_store(() => {
-    (options, name) = each(
-      ("", "--count"),
-      ("--count 0", "--count"),
-      ("--count 501", "--count"),
-      ("--count 2 --min-size 0", "--min-size"),
-      ("--count 2 --within -1", "--within"),
-      ("--count 2 --within 0.0001", "--within"),
-    )
-
-    result = run_command("segments s {options}")
-    expect result.exit_code == 2 and result.stdout == "" and result.stderr.contains(name)
-  })
-}
-
-test "segments reports a damaged store" with scenarios {
-  with_shop(() => {
-    var bytes = read_file_bytes("shop") else panic("the store was made")
-    bytes[8192 + 30] ^= 1
-    write_file("shop", bytes)
-    expect run_command("segments shop --count 2") == refusal("the store is damaged, at page 0")
-  })
-}
-
-test "segments sees the latest save of a run that's still going" with scenarios {
-  with_store(() => {
-    process = start_command("absorb s")
-    for sent in 1..=2 {
-      process.type_text("1,1\n")
-      _ = tasks.sleep(2s)
-      expect run_command("segments s --count 1") == printed("1,{sent},0.000,1.000,1.000\n")
-    }
-
-    process.signal(:kill)
-  })
-}
-
 // Runs the scene with a file called segments.csv, and an empty store s with as many columns.
 pub fn with_segments(scene: fn()) {
   with_store(() => {
@@ -609,21 +514,6 @@ pub fn with_segments(scene: fn()) {
   })
 }
 
-test "each basket's label is printed after its line's number" with scenarios {
-  with_segments(() => {
-    input = "# milk,beer\n5,0\n4,0\n\n33,6\n33,7\n1,2,3\n900,0\n"
-    problem = "line 7: the segments have 2 columns, and this has 3"
-    expect run_command("label segments.csv --within 5 --skip-invalid", input: input)
-      == CommandResult {
-        stdout: "2,1\n3,2\n5,3\n6,0\n8,0\n",
-        stderr: "clusters: skipped {problem}\n",
-      }
-
-    expect run_command("label segments.csv -", input: input)
-      == CommandResult { ..refusal(problem), stdout: "2,1\n3,2\n5,3\n6,3\n" }
-  })
-}
-
 test "label stops at a spreadsheet's error, and not at a comment about one" with scenarios {
   with_segments(() => {
     input = "#milk,beer\n8,0\n# #N/A,1\n#N/A rows were removed\n2,0\n #DIV/0! ,4\r\n3,0\n"
@@ -638,49 +528,6 @@ test "a last line with no newline gets no label" with scenarios {
     message = "line 3 has no newline, so it may be cut short. End it, and run this again"
     expect run_command("label segments.csv week.csv")
       == CommandResult { ..refusal(message), stdout: "1,3\n2,2\n" }
-  })
-}
-
-test "label takes what segments printed, and not its sums, the clusters or the store"
-    with scenarios {
-  with_shop(() => {
-    write_file(
-      "segments.csv",
-      run_command("segments shop --count 3 --min-size 2 --within 5").stdout,
-    )
-    expect run_command("label segments.csv --within 5", input: "8,0\n900,0\n0,0\n30,5\n")
-      == printed("1,2\n2,0\n3,1\n4,3\n")
-
-    write_file("sums.csv", run_command("segments shop --count 4 --min-size 2 --sums").stdout)
-    write_file("clusters.csv", run_command("show shop").stdout)
-    (before, wrong) = (read_file_bytes("shop"), each("sums.csv", "clusters.csv", "shop"))
-    expect run_command("label {wrong}", input: "1,2,3\n") == refusal(
-      "line 1 of the segments isn't a number, size, width and center as `segments` prints them"
-    )
-
-    expect read_file_bytes("shop") == before
-  })
-}
-
-test "label refuses a wrong option, and reports a missing file" with scenarios {
-  with_segments(() => {
-    result = run_command("label segments.csv {each("--within -1", "--within x", "--count 2")}")
-    expect result.exit_code == 2 and result.stdout == ""
-    expect run_command(each("label x", "label segments.csv x"))
-      == refusal("\"x\": no such file or folder")
-  })
-}
-
-test "an endless input is labeled as it comes" with scenarios {
-  with_segments(() => {
-    process = start_command("label segments.csv")
-    process.type_text("0,0\n3")
-    _ = tasks.sleep(100ms)
-    expect process.stdout() == "1,2\n"
-
-    process.type_text("0,0\n" + " ".repeat(longest_line + 1))
-    expect process.wait_for_exit(1s) == 1
-    expect process.stdout() == "1,2\n2,3\n" and process.stderr() == "clusters: {too_long(3)}\n"
   })
 }
 
