@@ -5,19 +5,19 @@ import ./helpers {
   Contents, contents, megabyte_layout, scattered, tiny_layout, totals_of_baskets,
   totals_of_clusters,
 }
-import ./layout { block_bytes }
 import ./model { Group }
 import ./node { Entry, Node }
+import ./recovery { Fault, is_interrupted }
 import ./report
 import ./segments
 import ./summary { Column }
 
 with Fs, Disk, FileInfo, FileControl = FakeDisk.new()
 
-fn saved_clusters(path: Path = "store") -> List<Summary> { open_to_read(path).clusters() }
+pub fn saved_clusters(path: Path = "store") -> List<Summary> { open_to_read(path).clusters() }
 
 // Absorbs the baskets that the store doesn't have yet.
-fn resume(baskets: [[Amount; 2]], path: Path = "store", cache_bytes: Size = 1 << 20) {
+pub fn resume(baskets: [[Amount; 2]], path: Path = "store", cache_bytes: Size = 1 << 20) {
   var store = open_to_write(path, cache_bytes)
   for at in store.progress.lines..baskets.size {
     store.absorb(baskets[at], Progress { lines: at + 1 })
@@ -54,17 +54,6 @@ test "a store isn't made over a file, and another file isn't taken for a store" 
   expect Fs.files["notes"] == before
 }
 
-test "either copy of the header is enough, and a writer repairs the other" {
-  create("store", tiny_layout(200), 20)
-  resume(scattered(50, 100))
-  (whole, clusters) = (Fs.files["store"], saved_clusters())
-  at = each(0, block_bytes) + each(0, 8, 12, 20)
-  Fs.files["store"][at] ^= 1
-  expect saved_clusters() == clusters
-  _ = open_to_write("store")
-  expect Fs.files["store"][..first_page_at] == whole[..first_page_at]
-}
-
 test "a header whose count isn't its tree's is damage" {
   create("store", tiny_layout(20), 0)
   var store = open_to_write("store")
@@ -87,16 +76,6 @@ test "the cache is emptied when it's full" {
 
 fn in_memory(root: node.Node) -> Int {
   1 + root.entries.sum(entry => if entry.below is :loaded(child) { in_memory(child) } else { 0 })
-}
-
-test "a second writer is refused, but a reader sees the latest save" {
-  create("store", tiny_layout(200), 0)
-  var store = open_to_write("store")
-  store.absorb([1, 2], Progress { lines: 1 })
-  expect open_to_write("store") fails locks.InUse {}
-  expect saved_clusters().is_empty()
-  store.save()
-  expect saved_clusters().size == 1
 }
 
 test "the basket after the largest count is refused" {
@@ -132,7 +111,7 @@ fn Store.expect_room(self) {
 }
 
 // The saved store has just the baskets that it says it has read, and keeps to its limits.
-fn expect_sound(baskets: [[Amount; 2]]) {
+pub fn expect_sound(baskets: [[Amount; 2]]) {
   store = open_to_read("store")
   clusters = store.clusters()
   expect totals_of_clusters(clusters) == totals_of_baskets(baskets[..store.progress.lines])
@@ -383,167 +362,12 @@ test "the segments add up to the store's baskets at each step of a rebuild" {
 }
 
 // Enough baskets to rebuild a small tree twice, and what they come to if nothing goes wrong.
-fn undisturbed_run() -> (List<[Amount; 2]>, List<Summary>) {
+pub fn undisturbed_run() -> (List<[Amount; 2]>, List<Summary>) {
   baskets = scattered(45, 1000)
   create("undisturbed", tiny_layout(26), 0)
   resume(baskets, "undisturbed")
   expect open_to_read("undisturbed").rebuilds >= 2
   (baskets, saved_clusters("undisturbed"))
-}
-
-type Fault = kill | power_cut | garbling_power_cut | failed_change
-
-// Does the work, with a fault after that many changes to the disk. Returns false if it finished
-// first.
-fn is_interrupted<E>(fault: Fault, changes: Int, work: fn() fails E | io.Error) -> Bool {
-  Fs.garbles_torn_writes = fault is :garbling_power_cut
-  if fault is :kill | :failed_change {
-    Fs.failing_changes = [changes]
-  } else {
-    Disk.power_loss_after = changes
-  }
-
-  var has_failed = false
-  work() catch io.Error(_) { has_failed = true }
-  Fs.failing_changes = []
-  match fault {
-    :kill => Disk.kill_process()
-    :failed_change => Disk.drop_cache()
-    :power_cut | :garbling_power_cut => Disk.restart(changes)
-  }
-
-  has_failed
-}
-
-test "a run that's stopped at any write resumes to the very same clusters" {
-  set_time_limit(120s)
-  (baskets, expected) = undisturbed_run()
-  fault = each(Fault.all)
-  var changes = 0, rebuilds_interrupted = 0
-  loop {
-    io.remove("store")
-    create("store", tiny_layout(26), 0)
-    if not is_interrupted(fault, changes, () => resume(baskets)) { break }
-
-    expect_sound(baskets)
-    if open_to_read("store").is_rebuilding() { rebuilds_interrupted += 1 }
-    resume(baskets)
-    expect saved_clusters() == expected
-    changes += 1
-  }
-
-  expect saved_clusters() == expected and rebuilds_interrupted > 10
-}
-
-test "so does one that's stopped again and again" (faults: List<(Fault, u8)>) {
-  (baskets, expected) = undisturbed_run()
-  create("store", tiny_layout(26), 0)
-  var lines = 0
-  for (fault, changes) in faults {
-    if not is_interrupted(fault, changes % 40, () => resume(baskets)) { lines = baskets.size }
-    expect_sound(baskets)
-    expect open_to_read("store").progress.lines >= lines  // A finished run is never undone.
-  }
-
-  resume(baskets)
-  expect saved_clusters() == expected
-}
-
-test "a power cut while a writer repairs a header loses nothing" {
-  baskets = scattered(50, 100)
-  create("store", tiny_layout(200), 20)
-  resume(baskets)
-  at = each(0, block_bytes) + 20
-  Fs.files["store"][at] ^= 1
-  Fs.garbles_torn_writes = true
-  (changes, seed) = (each(0..7), each(0..8))
-  Disk.power_loss_after = changes
-  resume(baskets) catch io.Error(_) {}
-  Disk.restart(seed)
-  expect open_to_read("store").progress.lines == 50
-  expect_sound(baskets)
-}
-
-test "a store whose making was cut short keeps what's then absorbed, through a power cut" {
-  baskets = scattered(5, 100)
-  Fs.failing_changes = [each(0..8)]
-  create("store", tiny_layout(26), 0) catch io.Error(_) {}
-  Fs.failing_changes = []
-  Disk.kill_process()
-
-  create("store", tiny_layout(26), 0) catch io.Error { reason: :exists, .. } {}
-  resume(baskets)
-  Disk.restart(each(0..8))
-  expect open_to_read("store").baskets == 5
-}
-
-test "a reader keeps the save that it opened, however much a writer has to add" {
-  (baskets, expected) = undisturbed_run()
-  create("store", tiny_layout(26), 0)
-  resume(baskets[..10])
-  before = saved_clusters()
-  (_, seen) = tasks.all(
-    () => {
-      _ = tasks.sleep(1s)
-      resume(baskets)
-    },
-    () => {
-      reader = open_to_read("store")
-      _ = tasks.sleep(2s)
-      reader.clusters()
-    },
-  )
-
-  expect seen == before and saved_clusters() == expected
-}
-
-// Keeps the store open to read for this long at a time, with no gaps, for a minute. Returns the
-// longest that it had to wait.
-fn read_again_and_again(from: Duration, each_time: Duration) -> Duration {
-  _ = tasks.sleep(from)
-  end = Clock.monotonic() + 1m
-  var longest = 0s
-  while Clock.monotonic() < end {
-    asked = Clock.monotonic()
-    _reader = open_to_read("store")
-    longest = max(longest, Clock.monotonic() - asked)
-    _ = tasks.sleep(each_time)
-  }
-
-  longest
-}
-
-// How long a run takes to add a basket, once the readers have started.
-fn time_to_absorb() -> Duration {
-  _ = tasks.sleep(5s)
-  start = Clock.monotonic()
-  resume([[1, 2]])
-  Clock.monotonic() - start
-}
-
-test "two readers that take turns don't keep a writer out" {
-  create("store", tiny_layout(26), 0)
-  (taken, _, _) = tasks.all(
-    () => time_to_absorb(),
-    () => read_again_and_again(0s, 1s),
-    () => read_again_and_again(500ms, 1s),
-  )
-
-  expect taken < 3s
-}
-
-test "neither a save nor a reader waits for longer than one read takes" (readers: [(u8, u8); 4]) {
-  create("store", tiny_layout(26), 0)
-  times = readers.map(((from, length)) => (10ms * from, 500ms + 4ms * length))
-  (taken, waits) = tasks.all(
-    () => time_to_absorb(),
-    () => tasks.map(times, ((from, each_time)) => read_again_and_again(from, each_time)),
-  )
-
-  // The writer writes the header as it opens the store, and again as it saves.
-  longest_read = (times.map(time => time.1).max() else panic("there are four")) + 50ms
-  expect taken <= 2 * longest_read and waits.all(wait => wait <= longest_read)
-  expect saved_clusters().size == 1
 }
 
 test "a damaged store is reported, unless the damage is to nothing that it needs" (
