@@ -2,14 +2,11 @@
 //
 // A save writes the changed nodes to free pages, syncs, and then writes the header (header.stet).
 //
-// A rebuild sets the tree aside, and moves its clusters into a new one a step at a time. Each is in
-// just one of the two trees after any step, so a rebuild is saved and resumed like other work.
-//
-// Changing a store's size is in resizing.stet.
-part resizing
+// This file opens a store, absorbs baskets and saves them. Making room when it's full is in
+// rebuilding.stet, and changing its size is in resizing.stet.
+part rebuilding, resizing
 
 import io
-import ./census { stays_within }
 import ./header { Header, Progress }
 import ./layout { Layout, first_page_at }
 import ./locks
@@ -18,7 +15,6 @@ import ./pager { Damage, Pager }
 import ./room { height_fits, may_taper, trees_fit }
 import ./summary { Amount, Part, Summary, Width, basket_amount, max_count }
 import ./tree { Tree, Usage }
-import ./widening
 
 // The cache is emptied when it holds this many bytes of pages.
 const usual_cache_bytes = 64 << 20
@@ -183,63 +179,6 @@ fn Store.try_to_add(edit self, basket: Summary) -> Bool {
   @prepare_step()
   limits = Limits { width: @pager.width, leaves: @pager.layout.leaves_for_baskets() }
   @tree.insert(basket, limits, edit @pager)
-}
-
-pub fn Store.is_rebuilding(self) -> Bool { not @old_tree.is_empty() }
-
-fn Store.start_rebuild(edit self) {
-  require not @is_rebuilding()
-
-  claim if succeeds { 32 * @pager.width.units > 33 * (old @pager.width).units }
-  claim every which: Part { @amount(which) == (old self).amount(which) }
-  claim @pager.width >= old @pager.width
-
-  @start_rebuild_at(widening.next_width(@tree, @pager.width, @pager))
-}
-
-// Raises the limit to `width`, and sets the tree aside.
-fn Store.start_rebuild_at(edit self, width: Width) {
-  proved require not @is_rebuilding() and width >= @pager.width
-
-  claim @pager.width == width
-  claim every which: Part { @amount(which) == (old self).amount(which) }
-
-  proof stays_within(@tree.root, @pager.width, width)
-  proof if @is_in_memory {
-    height_fits(@tree.root, @pager.layout)
-    may_taper(@tree.root, @pager.layout)
-  }
-
-  @pager.widen(width)
-  @old_tree = replace(edit @tree, Tree.empty())
-  @rebuilds += 1
-}
-
-fn Store.finish_rebuild(edit self) {
-  claim every which: Part { @amount(which) == (old self).amount(which) }
-
-  // The clusters that move are held to the new limit, so those that fit together are joined.
-  claim @pager.width == old @pager.width
-  claim before Tree.insert(_, _, limits, _) { limits.width == old @pager.width }
-
-  while @is_rebuilding() {
-    // Each basket is in just one of the two trees between steps, which is when they're saved.
-    invariant every which: Part { @amount(which) == (old self).amount(which) }
-
-    @step_rebuild()
-  }
-}
-
-// Moves the old tree's last cluster into the new tree, or its last leaf if there's no room.
-fn Store.step_rebuild(edit self) {
-  require @is_rebuilding()
-
-  claim every which: Part { @amount(which) == (old self).amount(which) }
-  claim @pager.width == old @pager.width
-  claim before Tree.insert(_, _, limits, _) { limits.width == old @pager.width }
-
-  @prepare_step()
-  @old_tree.move_last(edit @tree, @pager.width, edit @pager)
 }
 
 // Moves on in the input without adding a basket.
