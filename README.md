@@ -1,10 +1,22 @@
 # clusters
 
-Groups an endless stream of shopping baskets into clusters, in one file that never outgrows the size
-that you give it. A cluster is only a count, sums and sums of squares. When the file is full, the
-clusters are allowed to be wider, and their tree is rebuilt in place.
+This program finds groups of similar shopping baskets, for analysts who can't keep every basket. A
+basket is a row of whole numbers, one for each product category, such as items bought or cents
+spent. You feed any number of baskets to a *store*, which is one file that never outgrows the size
+that you give it.
 
-Build it with `stet build -o tmp/clusters`, and put that on your PATH. Then:
+The store doesn't keep the baskets. It keeps a tree of *clusters*, each of which is only a count,
+sums and sums of squares. A new basket joins a nearby cluster, or else starts its own. When the file
+is full, the clusters are allowed to be wider, and the tree is rebuilt in place.
+
+## Getting started
+Build the program from the top of this project, and go to an empty folder to try it:
+
+    stet build -o tmp/clusters
+    export PATH="$PWD/tmp:$PATH"
+    cd "$(mktemp -d)"
+
+Make a store, give it two days' baskets, and print each cluster's size and center:
 
     $ printf '# milk,bread,beer\n2,1,0\n3,1,0\n0,0,12\n2,2,0\n0,1,11\n' > monday.csv
     $ clusters create shop.clusters --columns 3 --size 1M --width 3
@@ -16,8 +28,9 @@ Build it with `stet build -o tmp/clusters`, and put that on your PATH. Then:
     4,2.500,1.500,0.000
     2,0.000,0.500,11.500
 
-A real store has thousands of clusters. For a campaign, boil them down to a few segments and keep
-those in a file. Then label any baskets with them, while the store moves on:
+A real store has thousands of clusters. For a campaign, boil them down to a few *segments* and keep
+those in a file. Each line has a segment's number, size, width and center. Then label any baskets
+with them, while the store moves on. Here the basket on line 4 is near neither, so it gets 0:
 
     $ clusters segments shop.clusters --count 2 > campaign.csv
     $ cat campaign.csv
@@ -29,9 +42,10 @@ those in a file. Then label any baskets with them, while the store moves on:
     4,0
 
 ## Commands
-- **`create STORE --columns N --size BYTES`** makes an empty store. `--width` is the first width
-  limit, 0 by default. A cluster's width is the root mean square distance between two of its baskets.
-  The same limit bounds how far a basket can be from the center of a cluster that it joins.
+- **`create STORE --columns N --size BYTES`** makes an empty store for baskets of N amounts.
+  `--width` is the first width limit, which is 0 by default. A cluster's width is the root mean
+  square distance between two of its baskets. The same limit bounds how far a basket can be from the
+  center of a cluster that it joins. `--spare` is explained under "Speed and memory".
 - **`resize STORE --size BYTES`** changes a store's size, up or down, and none of its clusters. It
   takes `--size` and `--spare` as `create` does, so `--spare` is 25 again unless you give it. The
   width limit and the place in the input stay as they are. It's refused while `absorb` is running.
@@ -61,12 +75,9 @@ those in a file. Then label any baskets with them, while the store moves on:
     numbered from 0, taking the clusters in `show`'s order, and a cluster starts a group if it holds
     basket ⌊i·N/500⌋ for some i from 0 to 499. While groups are merged, one of n baskets counts as
     ⌊N/(500·n)⌋ copies of itself, or as one if that's 0. The segments hold no copies.
-  - So a kind with under a five-hundredth of the baskets may get no group, and there may be fewer
-    than K segments. A larger kind can be missed too, if its clusters alternate with another's in
-    that order.
-  - Two options keep rare bulk orders from taking over. With `--min-size M`, a cluster needs M
-    baskets to start a group. With `--within D`, one that's farther than D from every group goes to
-    segment 0, which is printed last. They all go there if none starts a group.
+  - Two options keep rare bulk orders from taking over the groups. With `--min-size M`, a cluster
+    needs M baskets to start a group. With `--within D`, one that's farther than D from every group
+    goes to segment 0, which is printed last. They all go there if none starts a group.
   - With `--sums`, it prints the number, the size, the exact sums and then the sums of squares.
 - **`label SEGMENTS [INPUT]`** prints `line,segment` for each basket in a file or standard input,
   where `line` is its line number. The segment is the one, other than 0, whose printed center is
@@ -82,116 +93,158 @@ Costs and distances are compared exactly, and a distance that equals D is within
 The exit code is 2 for a wrong option, and 1 if a command fails, even if it's only that the disk is
 too full for what it prints. `absorb` has saved its baskets by then.
 
-**After a kill, run the same command again.** The store remembers how much of its input it has, checks
+## Resuming, and new inputs
+After a kill, run the same command again. The store remembers how much of its input it has, checks
 that the input still begins with those bytes, and goes on from there. That also picks up lines that
-were appended. For a new input, pass a higher `--batch` number, such as the date. That's refused
-while the last batch is unfinished, unless you add `--abandon`. With no `--batch`, the number is 1.
+were appended.
+
+Each input is a *batch*, with a number that's 1 by default. For a new input, pass a higher `--batch`
+number, such as the date. That's refused while the last batch is unfinished, unless you add
+`--abandon`.
 
 A new batch doesn't take out the baskets of the last, even an abandoned one. Any that you give again
 are counted twice. So when `absorb` refuses a changed input, or a new batch while the last is
 unfinished, it says how many lines it has read. Leave those out of the new batch.
 
-**Speed.** A save never overwrites the last one, so `create --spare PERCENT` keeps a share of the
-file free, 25 by default. With less, the file holds more clusters but is synced more often. At 50
-it's only synced about once a second, unless the cache of 64 MiB of pages fills. On one machine, a
-million baskets of 8 columns took 0.6 s in a 1M store and 6 s in a 64M one, or 0.4 s and 3 s at 50.
-`show` and `segments` hold all the clusters in memory. On four cores, a 64M store of a million
-clusters took each about 125 MB and under a second. `segments` took 4 s when the clusters were
-almost as far from each of 500 groups. `resize` reads every page, and took 1.5 s and 13 MB for a
-store of 1 GB.
+## Limits
+These can make the segments less useful, with no warning:
+- Rare bulk orders can widen a whole store for good. With 1% of them, a 1M store put 99% of a
+  million baskets in one cluster. No option of `segments` can undo that.
+- In a roomy store most clusters are tiny, so `--min-size` can leave few groups, or none.
+- When the groups start from a sample, a kind of basket with under a five-hundredth of the baskets
+  may get no group, and there may be fewer than K segments.
+- The sample is evenly spaced, so it can miss a larger kind too, if that kind's clusters alternate
+  with another's in `show`'s order.
 
-## What's proved
-The proofs are about the clusters in memory, and where and in what order things are written. Three
-things that they rely on are only tested:
-- That the store opens again with what was saved. That needs each page to read back as it was
-  written, the header to lead to the right pages, and no page in use to be overwritten or cut off.
-- That the options and lines that you give reach these rules unchanged, and that the answers are
-  printed correctly.
-- That the floats which find a nearest center are close enough to the true distances. Close calls
-  are settled exactly, and `label` uses no floats.
+These matter when you run it:
+- A live stream needs a higher `--batch` when it's restarted, and `--abandon` if it was killed.
+  Otherwise `absorb` reads and drops as many bytes as the batch had, and then refuses.
+- Don't copy a store, or copy over it, during `absorb`. The copy or the store can end up damaged.
+- A carriage return alone doesn't end a line. So an export that ends its lines that way, and has a
+  `#` heading, is one comment.
+- A reader that's suspended, such as a `status` after Ctrl-Z, holds up `absorb`.
+- The report of a skipped line goes to standard error, and is lost if that can't be written.
 
-The rules:
+## Speed and memory
+A save never overwrites the last one, so `create --spare PERCENT` keeps a share of the file free,
+25 by default. With less, the file holds more clusters but is synced more often. At 50 it's only
+synced about once a second, unless the cache of 64 MiB of pages fills.
+
+These figures were measured by hand, on one machine with four cores:
+- `absorb` took 0.6 s for a million baskets of 8 columns in a 1M store, and 6 s in a 64M one. With
+  `--spare 50`, it took 0.4 s and 3 s.
+- `show` and `segments` hold all the clusters in memory. For a 64M store of a million clusters, each
+  took about 125 MB and under a second. `segments` took 4 s when the clusters were almost as far
+  from each of 500 groups.
+- `resize` reads every page, and took 1.5 s and 13 MB for a store of 1 GB.
+- `label` took under 3 MB for a million baskets, and the same for 50 million. A line of 2 GB took
+  about 2 MB more, in `absorb` or `label`.
+
+## What's proved, and what's only tested
+In short, it's proved that the clusters in memory count each basket once and stay within the width
+limit, that nothing is written beyond the store's size, and that the segments add up. It's only
+tested that a store reads back as it was saved, that it resumes after a kill, and that input and
+output are handled correctly. The two lists below have the details, topic by topic.
+
+### Proved
+Each of these holds for every input, given the first three items under "Only tested".
 - **Totals.** Absorbing a basket adds exactly its count, amounts and squares to the tree's totals,
   and one that fails adds nothing. No split, and no step of a rebuild, changes them. Each branch's
   totals equal those of the entries below it.
-- **The nearest cluster.** At each level of the tree, a basket goes to the nearest center, and to
-  the first of a tie.
-- **Joining.** A basket joins the cluster that it reaches just when the result is within the width
-  limit, and so is the basket's distance from the center before the join. Otherwise it joins none.
-  Both tests are exact. The same goes for each cluster that a rebuild moves singly, by the distance
-  between the centers. However big a cluster is, it never takes in a group whose average differs
-  from its own by more than the limit in any column.
-- **Width.** No cluster is wider than the limit, even during a rebuild, and none that's wider is
-  written or accepted from the file. The limit never falls while baskets are absorbed, and each
-  rebuild raises it by more than a thirty-second.
-- **The allowance.** The file starts at 8 KiB, and nothing is written beyond the store's size.
-  Opening and saving don't change that size. `resize` is proved to write within the new size. That
-  the file also stays within the old one until the change is only tested.
-- **Room to save.** A save has a free page for each part of the tree that has changed, and leaves
-  none out, because room is checked before every step. That the check passes is proved only for a
-  run that starts with an empty store, until its cache first fills. Each step of a rebuild moves at
+- **Joining.** At each level of the tree, a basket goes to the nearest center, and to the first of a
+  tie. It joins the cluster that it reaches just when the result is within the width limit, and so
+  is its distance from the center before the join. Otherwise it joins none. The same goes for each
+  cluster that a rebuild moves singly, by the distance between the centers. However big a cluster
+  is, it never takes in a group whose average differs from its own by more than the limit in any
+  column.
+- **Width and rebuilding.** No cluster is wider than the limit, even during a rebuild, and none
+  that's wider is written or accepted from the file. The limit never falls while baskets are
+  absorbed, and each rebuild raises it by more than a thirty-second. Each step of a rebuild moves at
   least one basket out of the old tree.
-- **The order of a save.** Its pages are synced before its header is written, and the header has the
-  current limit, count and place in the input. A save syncs one copy of the header before it writes
-  the other. On opening a store, `absorb` syncs the file and its name, and rewrites the header,
-  starting with the copy that it didn't read. When a run ends, or stops at a bad line, all that it
-  wrote has been synced. That it has written all of its baskets by then is only tested.
+- **The file's size.** The file starts at 8 KiB, and nothing is written beyond the store's size.
+  Opening and saving don't change that size, and `resize` writes within the new one.
+- **Room to save.** A save has a free page for each part of the tree that has changed, and leaves
+  none out, because room is checked before every step. That check always passes in a run that starts
+  with an empty store, until its cache first fills.
+- **Saving.** A save's pages are synced before its header is written, and the header has the current
+  limit, count and place in the input. A save syncs one copy of the header before it writes the
+  other. On opening a store, `absorb` syncs the file and its name, and rewrites the header, starting
+  with the copy that it didn't read. When a run ends, or stops at a bad line, all that it wrote has
+  been synced.
 - **Resizing.** Each page that `resize` copies has the same clusters or totals as one that it read,
   and is synced before the next header. Each header has the old size or the one that you asked for,
   and the same limit, counts, batch and place in the input. If it's refused because the store is in
-  use or the size is too small, it has written nothing. The rest is only tested: that `show` prints
-  the same afterwards, that the new size and `--spare` take effect, and that the file is cut before
-  a smaller size is recorded.
-- **Long lines.** `absorb` and `label` never ask for more than 1,048,577 bytes of their baskets at
-  once. The memory that they then use was only measured by hand, at about 2 MB more for a line of
-  2 GB. `label` took under 3 MB for a million baskets, and the same for 50 million.
-- **Segments add up.** With segment 0, their sizes, sums and squares are exactly those of the
-  clusters that were read, and there are at most K others. That all of a store's clusters are read,
-  even in the middle of a rebuild, is only tested.
-- **The sample that starts the groups.** It has just the clusters that hold one of the 500 evenly
-  spaced baskets, once each and in order. No unbroken run of clusters with a five-hundredth of the N
-  baskets is passed over. That a sample is taken just when there are more than 500 clusters, that
-  they're in rank order, and how many copies each counts as, are only tested.
+  use or the size is too small, it has written nothing.
+- **Lines.** `absorb` and `label` never ask for more than 1,048,577 bytes of their baskets at once.
+- **The sample.** It has just the clusters that hold one of the 500 evenly spaced baskets, once each
+  and in order. No unbroken run of clusters with a five-hundredth of the N baskets is passed over.
 - **Merging.** Each merge is of the pair of groups that's exactly the cheapest at the time, with a
   tie going to the earliest first member and then the earliest second. Merging stops at K groups.
-- **A cluster's group.** The group that's chosen for a cluster is the first of the nearest. Segment
-  0 is chosen just when that's farther than D, or there's no group. A group is never chosen if its
-  average differs from the cluster's by more than D in any column. That the cluster is then added
-  to the chosen segment is only tested.
+- **Segments.** With segment 0, their sizes, sums and squares are exactly those of the clusters that
+  were read, and there are at most K others. The group that's chosen for a cluster is the first of
+  the nearest. Segment 0 is chosen just when that's farther than D, or there's no group. A group is
+  never chosen if its average differs from the cluster's by more than D in any column.
 - **Labels.** A basket's label is its exactly nearest segment, the lowest of a tie, and is 0 just
   when every segment is farther than D.
-- **Only reading.** `segments` and `label` can't change any file, apart from printing.
+- **Sharing a store.** `segments` and `label` can't change any file, apart from printing.
 
-## What's checked as it runs
-Each page that's read has to match the checksum, the level and the totals that its parent has for
-it, and its clusters have to be within the width limit. Before each step, there has to be room to
-save it. If any of that fails, the store is reported as damaged, and its last save stays as it was.
+### Only tested
+The proofs rely on the first three of these.
+- **Reading back.** A store opens again with what was saved. That needs each page and header to read
+  back as it was written, the header to lead to the right pages, and no page in use to be counted as
+  free, overwritten or cut off.
+- **Input and output.** The options, baskets and files of segments that you give reach the rules
+  unchanged. The answers are ranked, numbered, rounded and printed correctly, and `show` lines up
+  with `show --sums`. A command exits 1 when its output's disk is full.
+- **Floats.** The floats that find a nearest center are close enough to the true distances, which is
+  tried on exact ties at every size. Close calls are settled exactly, and `label` uses no floats.
+- **Width and rebuilding.** A store is rebuilt just when it's full, and rebuilding ends with room
+  for the basket. A leaf only moves whole if there's no room for its last cluster. The new limit is
+  the one that's aimed for, to within a thousandth or two. Each basket and each step of a rebuild is
+  compared with an exact model, in up to five columns.
+- **The file's size.** During `resize`, the file stays within the old size until the change, and is
+  cut before a smaller size is recorded.
+- **Room to save.** There's room for each step once the tree has been read back from its pages, and
+  the cache keeps to its limit.
+- **Saving.** `absorb` saves about once a second, and has written all of its baskets when it ends.
+- **Resuming.** A simulated run is stopped at each of its writes, by a kill, a power cut or a disk
+  error, and has to end with the very same clusters. The built program is killed too. A repeated
+  command counts nothing twice, a stopped batch holds up the next, and the refusals warn of counting
+  twice.
+- **Resizing.** `show` prints the same afterwards, and the new size and `--spare` take effect. It's
+  refused just when the trees don't fit, and gives the least size that would do. A simulated resize
+  is stopped at each of its writes, and has to leave the same trees at the old size or the new, or
+  at the old after an error.
+- **Lines.** Lines that are too long or invalid, such as a spreadsheet's errors, are refused or
+  skipped in the same way by `absorb` and `label`, and `absorb` resumes past those that it skipped.
+- **The sample.** Only the clusters that are large enough can start a group, and they're taken in
+  rank order. They're sampled just when there are more than 500, and each counts as the right number
+  of copies. That's compared with a plain model.
+- **Segments.** All of a store's clusters are read, even in the middle of a rebuild, and each is
+  added to the segment that was chosen for it. The segments are compared with a plain model in
+  fractions, on small sets of clusters with many ties.
+- **Sharing a store.** Commands that run at the same time act as if one ran after the other, or one
+  is refused. A save only waits for the readers that came before it, and `show` and `segments` let
+  go of the store before they print.
+- **Damage.** A damaged store is reported, and its last save stays as it was. The program checks for
+  damage as it runs. Each page that's read has to match the checksum, the level and the totals that
+  its parent has for it, its clusters have to be within the limit, and each step needs room to save.
 
-## What's only tested
-- Reading baskets, printing clusters, and writing pages and headers and reading them back.
-- How clusters are ranked, and that `show` and `show --sums` line up.
-- Which lines are too long or begin with a spreadsheet's error, and refusing, skipping and resuming
-  past them.
-- That the floats are close enough, on exact ties at every size. Each basket and each step of a
-  rebuild is also compared with an exact model, in up to five columns.
-- That there's room for each step once the tree has been read back from its pages, and that a page
-  which is counted as free isn't part of the last save.
-- That a store is rebuilt just when it's full, that a rebuild only moves a leaf whole if it has no
-  room for its last cluster, and that rebuilding ends with room for the basket.
-- The width that a rebuild aims for, to within a thousandth or two.
-- Resuming. A simulated run is stopped at each of its writes, by a kill, a power cut or a disk
-  error, and has to end with the very same clusters. The built program is killed too.
-- That `resize` is refused just when the trees don't fit, the least size that it gives, and that
-  `absorb` then goes by the new size. A simulated resize is stopped at each of its writes, and has
-  to leave the same trees at the old size or the new, or at the old after an error.
-- Batches: that a repeated command counts nothing twice, that a stopped one holds up the next, and
-  that the refusals warn of counting twice.
-- Which clusters are large enough to start a group, and how segments are ranked and numbered. The
-  segments are compared with a plain model in fractions, on small sets of clusters with many ties.
-  So are the starting groups and their copies, on sets of more than 500.
-- Rounding and printing a segment's width, reading a file of segments, and printing labels with
-  their line numbers. `label`'s rules for lines are compared with `absorb`'s.
-- The exit code when the output's disk is full.
-- That `segments` lets go of the store before it prints.
-- Damaged files, commands that run at the same time and how long they wait for each other, saving
-  every second, and the cache's limit.
+## Finding your way in the code
+The program is written in Stet. SPEC.md is the owner's brief, and NOTES.md has the rules that must
+always hold and the finer ones that aren't given here. Check a change with `stet prove --thorough`
+and then `stet test --thorough --scripts`.
+
+| For | Read these in src/ |
+|-|-|
+| The commands and what they print | main, report |
+| Reading baskets | lines, basket, feed |
+| The store | store and its parts rebuilding and resizing, widening, relocation, locks |
+| The tree of clusters | tree, node, routing, nearness, summary |
+| The file | layout, header, pager, page |
+| Segments and labels | segments, sampling, merging, campaign, labeling |
+| Terms and lemmas for the proofs | census, room |
+
+A module's tests are in the .tests file beside it, and each command's are in src/commands/. The
+scripts in test/ try the built program. model.tests and segment_model.tests are slow, plain models
+that the program is compared with, so keep them apart from the code that they check.
