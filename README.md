@@ -60,8 +60,8 @@ with them, while the store moves on. Here the basket on line 4 is near neither, 
   you pass `--skip-invalid`.
   - A spreadsheet's error isn't a comment. A line is invalid if its whole first cell, apart from
     spaces around it, is `#N/A`, `#DIV/0!`, `#VALUE!`, `#REF!`, `#NAME?`, `#NUM!` or `#NULL!`.
-- **`show STORE`** prints each cluster's size and center, the largest first. With `--sums`, it prints
-  the size, the exact sums and then the sums of squares. It works while `absorb` is running.
+- **`show STORE`** prints each cluster's size and center, the largest first. With `--sums`, it
+  prints the size, the exact sums and then the sums of squares. It works while `absorb` is running.
   - The order is the same either way. Clusters of one size go by their exact centers, and then by
     their sums of squares, each lowest first and column by column.
 - **`status STORE`** checks every page in use, and prints the counts, the width limit and how much
