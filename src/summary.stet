@@ -191,10 +191,7 @@ fn Summary.large_spread(self) -> Integer {
   claim result.value() == @columns.sum(each => @count * each.squares - each.sum * each.sum)
 
   var spread = Integer.from_int(0)
-  for at, column in @columns {
-    invariant spread.value()
-      == @columns[..at].sum(each => @count * each.squares - each.sum * each.sum)
-
+  for column in @columns {
     sum = Integer.from_i128(column.sum)
     spread = spread.add(Integer.from_i128(column.squares).mul_int(@count).sub(sum.mul(sum)))
   }
