@@ -80,6 +80,41 @@ pub fn lines_read() -> Int? {
 
 // Tests of several commands
 
+test "a store is stopped short, resumed, refused a smaller size and boiled down" with scenarios {
+  with_tool(() => {
+    expect run_command("create s --columns 2 --size 1M --width 3") == CommandResult {}
+    start = "\u{feff}1,1\r\n\n \t2 , 1\r\n50,0\n7,7"
+    expect run_command("absorb s", input: start)
+      == refusal("line 5 has no newline, so it may be cut short. End it, and run this again")
+    expect run_command("status s") == printed("""
+      columns: 2
+      baskets: 3
+      clusters: 2
+      width limit: 3.000
+      rebuilds: 0
+      leaves: 1 of 162
+      bytes: 16384 of 1048576
+      batch: 1, unfinished
+      lines read: 4
+
+      """)
+
+    early = run_command("absorb s --batch 2", input: "9,9\n")
+    expect early.exit_code == 1 and early.stdout == "" and early.stderr.contains("the 4 lines")
+
+    rest = "0\n1,2,3\n" + List.filled_by(300, at => "{1000 + 10 * at},{-at}\n").join("")
+    expect run_command("absorb s --skip-invalid", input: start + rest) == CommandResult {
+      stdout: "absorbed 301 baskets, 304 in all\n",
+      stderr: "clusters: skipped line 6: the store has 2 columns, and this has 3\n",
+    }
+
+    shrunk = run_command("resize s --size 64K")
+    expect shrunk.exit_code == 1 and shrunk.stdout == "" and shrunk.stderr.contains("don't fit")
+    expect run_command("segments s --count 2 --min-size 3")
+      == printed("0,304,1288.798,2462.368,-147.296\n")
+  })
+}
+
 table Concurrent | arguments: Str {
   absorb         | "absorb s first"
   absorb_next    | "absorb s second --batch 2"

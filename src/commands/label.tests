@@ -1,7 +1,7 @@
 // The `label` command. The rules for lines that it shares with `absorb` are in line_rules.tests.
 import tasks
 import server/scenarios { CommandResult, read_file_bytes, run_command, start_command, write_file }
-import /src/main { printed, refusal, with_segments, with_shop, too_long, longest_line }
+import /src/main { printed, refusal, with_segments, with_shop, with_tool, too_long, longest_line }
 
 test "each basket's label is printed after its line's number" with scenarios {
   with_segments(() => {
@@ -15,6 +15,19 @@ test "each basket's label is printed after its line's number" with scenarios {
 
     expect run_command("label segments.csv -", input: input)
       == CommandResult { ..refusal(problem), stdout: "2,1\n3,2\n5,3\n6,3\n" }
+  })
+}
+
+test "the segments and the baskets may both come from a spreadsheet" with scenarios {
+  with_tool(() => {
+    write_file(
+      "segments.csv",
+      "\u{feff}7,2,1.000,10.000,0.000\r\n0,1,0.000,5.000,0.000\r\n3,9,2.000,0.000,0.000",
+    )
+
+    problem = "line 4: the segments have 2 columns, and this has 1"
+    expect run_command("label segments.csv", input: "\u{feff}5,0\r\n\n \t6 , 0\n4\n1,1\n")
+      == CommandResult { ..refusal(problem), stdout: "1,3\n3,7\n" }
   })
 }
 
